@@ -1,0 +1,15 @@
+# Notes
+
+## Open questions about the spec
+- **What does a mask of the wrong length mean?** The spec says that matching is exact, and that a mask of all zeros matches everything. We take an all-zero mask of any length to match any ID. Any other mask, and its value, must be as long as the ID, or the sequence is refused as it's built. Otherwise a typo would send a board to the catch-all variant, unnoticed.
+- **What if no variant matches?** The bring-up stops and reports the ID. A sequence that wants a default lists a variant with an all-zero mask last.
+- **Is reading before sleep-out an error?** We take it to be one, since a sleeping panel's answer could choose the wrong variant. The sleep-out has to be in the same run, since the runner can't see a power cycle between runs.
+
+## Rules that must always hold
+1. No command is sent before the delay of the command before it has elapsed.
+2. A variant matches exactly when the ID has its value in every bit of its mask, so a mask of all zeros matches everything.
+3. When several variants match, the first listed wins.
+4. A read that returns fewer bytes than asked stops the sequence with that register named, and nothing is guessed.
+5. No ID register is read while the panel is asleep.
+6. Once a bring-up stops, nothing more is sent, and I'm told where and why.
+7. Every command that went to the bus is in the log, in order and with its time.
