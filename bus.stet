@@ -1,0 +1,23 @@
+// The command bus, and what travels over it.
+
+part of panel_init
+
+// A board's driver provides this. An operation returns once its transfer is over, since the delay
+// before the next one is counted from then. A failure holds the driver's own description of it.
+//
+// The operations aren't marked `writes` and `reads`, because those verbs mean files. A package that
+// calls such an operation can only be added as trusted.
+pub port PanelBus {
+  write(code: u8, parameters: [u8]) within forever -> sent | failed(Text)
+
+  // Returns the bytes that really arrived. A driver mustn't pad a short answer to `size`.
+  read(address: u8, size: RegisterSize) within forever -> answered(List<u8>) | failed(Text)
+}
+
+pub type RegisterSize = Size where it >= 1
+
+// These codes change the panel's power state when they're sent with no parameters. With parameters
+// they're ordinary commands, because vendors reuse the numbers for settings of their own.
+pub const reset_code: u8 = 0x01
+pub const sleep_in_code: u8 = 0x10
+pub const sleep_out_code: u8 = 0x11
