@@ -21,3 +21,6 @@ pub type RegisterSize = Size where it >= 1
 pub const reset_code: u8 = 0x01
 pub const sleep_in_code: u8 = 0x10
 pub const sleep_out_code: u8 = 0x11
+
+// `delay` is the least time from the end of this command to the start of the next write or read.
+pub data Command { code: u8, parameters: List<u8> = [], delay: Delay = 0s }
