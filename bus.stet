@@ -24,3 +24,6 @@ pub const sleep_out_code: u8 = 0x11
 
 // `delay` is the least time from the end of this command to the start of the next write or read.
 pub data Command { code: u8, parameters: List<u8> = [], delay: Delay = 0s }
+
+// A read is a command too, so it can have a delay of its own. `name` is for logs and reports.
+pub data Register { name: Text, address: u8, size: RegisterSize = 1, delay: Delay = 0s }

@@ -3,9 +3,10 @@
 
 pub module
 
+import runs
 import ./pacing { Pacer }
 
-part bus, report
+part bus, report, steps
 
 pub type Delay = pacing.Delay
 
@@ -21,13 +22,39 @@ pub fn Runner.new() -> Runner uses Clock {
   Runner { pacer: Pacer.new(), log: RunLog { began: Clock.monotonic() } }
 }
 
-// Sends the commands in order. Unless it's interrupted, the last one's delay has elapsed by the
-// time that it returns or fails.
-pub fn Runner.run(edit self, commands: [Command]) fails Stopped uses PanelBus, Clock, Timer {
+// Builds a sequence and runs it. It takes a function because a readback step can't outlive the run.
+// Unless it's interrupted, the last command's delay has elapsed by the time that it ends.
+pub fn Runner.run<E>(edit self, sequence: scope fn() -> List<Step> fails E) fails Stopped | E
+    uses PanelBus, Clock, Timer {
   @log = RunLog { began: Clock.monotonic() }
-  for index, command in commands {
-    @send(command) catch reason { fail Stopped { step: index + 1, reason } }
+  runs.keeping(() => @run_steps(sequence()))
+}
+
+fn Runner.run_steps(edit self, take steps: List<Step>) fails Stopped {
+  var cursor = Cursor.new(steps)
+  while cursor.next() is some(step) {
+    {
+      match step {
+        :send(command) => @send(command)
+        :readback(readback) => cursor.enter(@choose_branch(readback))
+      }
+    } catch reason {
+      fail Stopped { place: cursor.place(), reason }
+    }
   }
+}
+
+fn Runner.choose_branch(edit self, readback: Readback) -> Branch fails Reason {
+  id = @read_id(readback.registers)
+  branch = readback.choose(id) else fail :no_variant(id)
+  @log.add(Clock.monotonic(), :chose(branch.name))
+  branch
+}
+
+fn Runner.read_id(edit self, registers: [Register]) -> List<u8> fails Reason {
+  var id = List<u8>()
+  for register in registers { id.append(@read(register)) }
+  id
 }
 
 fn Runner.send(edit self, command: Command) fails Reason {
@@ -41,6 +68,29 @@ fn Runner.send(edit self, command: Command) fails Reason {
     :sent => if not is_rested { fail :interrupted }
     :failed(why) => fail :write_failed(command, why)
     :malformed => fail :write_failed(command, malformed_answer)
+    :timed_out | :canceled => fail :interrupted
+  }
+}
+
+fn Runner.read(edit self, register: Register) -> List<u8> fails Reason {
+  started = @pacer.wait() else fail :interrupted
+  answer = PanelBus.read(register.address, register.size)
+  event: Event = if answer is :answered(bytes) {
+    :read(register, bytes)
+  } else {
+    :read_failed(register)
+  }
+
+  @log.add(started, event)
+
+  is_rested = @pacer.rest(register.delay)
+  match answer {
+    :answered(bytes) if bytes.size < register.size => fail :short_read(register, bytes)
+    // Nothing says which of the bytes are the register's, so dropping some would be a guess.
+    :answered(bytes) if bytes.size > register.size => fail :long_read(register, bytes)
+    :answered(bytes) => if is_rested { bytes } else { fail :interrupted }
+    :failed(why) => fail :read_failed(register, why)
+    :malformed => fail :read_failed(register, malformed_answer)
     :timed_out | :canceled => fail :interrupted
   }
 }

@@ -7,16 +7,34 @@ pub data RunLog { began: MonotonicTime, entries: List<Entry> = [] }
 // `at` is the time from the start of the run to the start of the event.
 pub data Entry { at: Duration, event: Event }
 
-// A write that failed or was interrupted may or may not have reached the panel.
-pub type Event = wrote(Command) | write_failed(Command)
+// A transfer that failed or was interrupted may or may not have reached the panel.
+pub type Event =
+  | wrote(Command)
+  | write_failed(Command)
+  | read(Register, List<u8>)  // These are the bytes that arrived, however many that was.
+  | read_failed(Register)
+  | chose(Text)
+
+// Returns the names of the variants that were chosen, in order.
+pub fn RunLog.variants(self) -> List<Text> {
+  @entries.filter_map(entry => if entry.event is :chose(name) { name } else { none })
+}
 
 fn RunLog.add(edit self, time: MonotonicTime, take event: Event) {
   @entries.push(Entry { at: time - @began, event })
 }
 
-// Steps are numbered from 1.
-pub data Stopped { step: Int, reason: Reason }
+pub data Stopped { place: Place, reason: Reason }
+
+// `within` lists the readbacks that led to the step, outermost first. Steps are numbered from 1, in
+// the sequence and again in each variant.
+pub data Place { within: List<Choice> = [], step: Size }
+pub data Choice { step: Size, variant: Text }
 
 pub type Reason =
-  | write_failed(Command, Text)  // The Text is the driver's description.
-  | interrupted                  // The task was canceled, or reached its deadline.
+  | write_failed(Command, Text)  // The Text is the driver's description, here and below.
+  | read_failed(Register, Text)
+  | short_read(Register, List<u8>)
+  | long_read(Register, List<u8>)
+  | no_variant(List<u8>)
+  | interrupted  // The task was canceled, or reached its deadline.

@@ -1,0 +1,64 @@
+// What a sequence is made of, and how a run keeps its place in one.
+
+part of panel_init
+
+pub type Step = send(Command) | readback(Readback)
+
+// `choose` is given the registers' bytes, joined in order, and returns none if it doesn't know the
+// panel. It may use ports, as it would to read a strap pin. It's `nonblocking` so that it can't use
+// the bus, where its commands would get neither a delay nor a log entry.
+pub data Readback { registers: List<Register>, choose: later nonblocking fn([u8]) -> Branch? }
+
+// The steps that a readback chose. They run before the steps that follow that readback.
+pub data Branch { name: Text, steps: List<Step> }
+
+pub fn command(code: u8, parameters: [u8] = [], delay: Delay = 0s) -> Step {
+  :send(Command { code, parameters, delay })
+}
+
+pub fn reset(delay: Delay) -> Step { command(reset_code, [], delay) }
+pub fn sleep_in(delay: Delay) -> Step { command(sleep_in_code, [], delay) }
+pub fn sleep_out(delay: Delay) -> Step { command(sleep_out_code, [], delay) }
+
+pub fn readback(registers: [Register], take choose: later nonblocking fn([u8]) -> Branch?) -> Step {
+  :readback(Readback { registers, choose })
+}
+
+// Hands out a sequence's steps in order. It keeps a list of the branches that it's inside, so that
+// their depth isn't limited by the call stack.
+type Cursor { current: Level, outer: List<(Level, Text)> = [] }
+
+// The steps that are left in one list, last first, and how many have been handed out.
+type Level { left: List<Step>, taken: Size = 0 }
+
+fn Level.new(take steps: List<Step>) -> Level {
+  var left = take steps
+  left.reverse()
+  Level { left }
+}
+
+fn Cursor.new(take steps: List<Step>) -> Cursor { Cursor { current: Level.new(steps) } }
+
+fn Cursor.next(edit self) -> Step? {
+  while @current.left.is_empty() {
+    (level, _) = try @outer.pop()
+    @current = level
+  }
+
+  @current.taken += 1
+  @current.left.pop()
+}
+
+fn Cursor.enter(edit self, take branch: Branch) {
+  Branch { name, steps } = take branch
+  level = replace(edit @current, Level.new(steps))
+  @outer.push((level, name))
+}
+
+// Returns the place of the step that was handed out last.
+fn Cursor.place(self) -> Place {
+  Place {
+    within: @outer.map(((level, variant)) => Choice { step: level.taken, variant }),
+    step: @current.taken,
+  }
+}

@@ -1,0 +1,109 @@
+import sim
+import tasks
+
+with PanelBus = two_register_panel()
+
+fn trim_from_id(id: [u8]) -> Branch? { Branch { name: "trimmed", steps: [command(0xc5, id)] } }
+
+fn trimming() -> List<Step> {
+  [sleep_out(120ms), readback([maker(), revision()], trim_from_id), command(0x29)]
+}
+
+test "a readback is given the registers' bytes in order, and its steps run before the rest" {
+  sim.set_max_delay(0ms)
+  var runner = Runner.new()
+  runner.run(trimming)
+  expect runner.log.entries == [
+    Entry { at: 0ms, event: :wrote(Command { code: 0x11, delay: 120ms }) },
+    Entry { at: 120ms, event: :read(maker(), [0x38]) },
+    Entry { at: 120ms, event: :read(revision(), [0x21, 0x07]) },
+    Entry { at: 123ms, event: :chose("trimmed") },
+    Entry { at: 123ms, event: :wrote(Command { code: 0xc5, parameters: [0x38, 0x21, 0x07] }) },
+    Entry { at: 123ms, event: :wrote(Command { code: 0x29 }) },
+  ]
+  expect PanelBus.gaps() == [120ms, 0s, 3ms, 0s]
+}
+
+test "a short read stops the run with its register named, and nothing is chosen" {
+  bytes = each<List<u8>>([], [0x21])
+  PanelBus.registers[0x04] = bytes
+  var runner = Runner.new()
+  expect runner.run(trimming) fails stop_at(2, :short_read(revision(), bytes))
+  expect PanelBus.requests() == [:write(0x11, []), :read(0xda, 1), :read(0x04, 2)]
+  expect events(runner).last() == :read(revision(), bytes)
+}
+
+test "a read with no good answer stops the run before the next register" {
+  (answer, reason, event) = each<(PanelBus.read, Reason, Event)>(
+    (:answered([]), :short_read(maker(), []), :read(maker(), [])),
+    (:answered([0, 0x38]), :long_read(maker(), [0, 0x38]), :read(maker(), [0, 0x38])),
+    (:failed("parity"), :read_failed(maker(), "parity"), :read_failed(maker())),
+    (:malformed, :read_failed(maker(), "the driver's answer was malformed"), :read_failed(maker())),
+    (:timed_out, :interrupted, :read_failed(maker())),
+    (:canceled, :interrupted, :read_failed(maker())),
+  )
+  PanelBus.read.answer_next(answer)
+  var runner = Runner.new()
+  expect runner.run(trimming) fails stop_at(2, reason)
+  expect events(runner)[1..] == [event]
+  expect PanelBus.read.calls.size == 1 and PanelBus.write.calls.size == 1
+}
+
+test "a deadline in a read's delay stops the run, and nothing is chosen" {
+  sim.set_max_delay(0ms)
+  var runner = Runner.new()
+  expect tasks.limit_waits(121ms, () => runner.run(trimming)) fails stop_at(2, :interrupted)
+  expect runner.log.variants().is_empty()
+}
+
+test "a panel that the readback doesn't know stops the run with its ID" {
+  var runner = Runner.new()
+  expect runner.run(() => [
+    sleep_out(120ms),
+    readback([revision()], _ => none),
+    command(0x29),
+  ]) fails stop_at(2, :no_variant([0x21, 0x07]))
+  expect PanelBus.transfers.size == 2
+}
+
+port Straps {
+  is_high(pin: Int) -> Bool
+}
+
+test "a readback may ask another port, once the run reaches it" {
+  is_high = each(false, true)
+  Straps.is_high.answer_next(is_high)
+  var runner = Runner.new()
+  runner.run(() => [
+    sleep_out(120ms),
+    readback([maker()], _ => Branch { name: "strap {Straps.is_high(4)}", steps: [] }),
+  ])
+  expect runner.log.variants() == ["strap {is_high}"]
+}
+
+fn choosing(name: Str, take steps: List<Step>) -> Step { readback([], _ => Branch { name, steps }) }
+
+test "a stop's place leads through the variants that it's inside" {
+  (failing, place) = each<(Size, Place)>(
+    (0, Place { step: 1 }),
+    (1, Place { within: [Choice { step: 2, variant: "outer" }], step: 1 }),
+    (
+      2,
+      Place {
+        within: [Choice { step: 2, variant: "outer" }, Choice { step: 3, variant: "inner" }],
+        step: 1,
+      },
+    ),
+    (3, Place { step: 3 }),
+  )
+  PanelBus.failing_transfer = failing
+  var runner = Runner.new()
+  expect runner.run(() => [
+    command(0xb0),
+    choosing("outer", [command(0xb1), choosing("empty", []), choosing("inner", [command(0xb2)])]),
+    command(0xb3),
+  ]) fails Stopped {
+    place,
+    reason: :write_failed(Command { code: 0xb0 + u8(failing), .. }, "no acknowledgment"),
+  }
+}
