@@ -4,9 +4,10 @@
 pub module
 
 import runs
+import ./id_pattern
 import ./pacing { Pacer }
 
-part bus, report, steps
+part bus, report, steps, variants
 
 pub type Delay = pacing.Delay
 
@@ -46,7 +47,8 @@ fn Runner.run_steps(edit self, take steps: List<Step>) fails Stopped {
 
 fn Runner.choose_branch(edit self, readback: Readback) -> Branch fails Reason {
   id = @read_id(readback.registers)
-  branch = readback.choose(id) else fail :no_variant(id)
+  choice = readback.choose(id) catch bad { fail :bad_variant(bad) }
+  branch = take choice else fail :no_variant(id)
   @log.add(Clock.monotonic(), :chose(branch.name))
   branch
 }

@@ -37,4 +37,5 @@ pub type Reason =
   | short_read(Register, List<u8>)
   | long_read(Register, List<u8>)
   | no_variant(List<u8>)
-  | interrupted  // The task was canceled, or reached its deadline.
+  | bad_variant(BadVariant)  // A readback's own function built one.
+  | interrupted              // The task was canceled, or reached its deadline.

@@ -7,7 +7,10 @@ pub type Step = send(Command) | readback(Readback)
 // `choose` is given the registers' bytes, joined in order, and returns none if it doesn't know the
 // panel. It may use ports, as it would to read a strap pin. It's `nonblocking` so that it can't use
 // the bus, where its commands would get neither a delay nor a log entry.
-pub data Readback { registers: List<Register>, choose: later nonblocking fn([u8]) -> Branch? }
+pub data Readback {
+  registers: List<Register>,
+  choose: later nonblocking fn([u8]) -> Branch? fails BadVariant,
+}
 
 // The steps that a readback chose. They run before the steps that follow that readback.
 pub data Branch { name: Text, steps: List<Step> }
@@ -20,7 +23,10 @@ pub fn reset(delay: Delay) -> Step { command(reset_code, [], delay) }
 pub fn sleep_in(delay: Delay) -> Step { command(sleep_in_code, [], delay) }
 pub fn sleep_out(delay: Delay) -> Step { command(sleep_out_code, [], delay) }
 
-pub fn readback(registers: [Register], take choose: later nonblocking fn([u8]) -> Branch?) -> Step {
+pub fn readback(
+  registers: [Register],
+  take choose: later nonblocking fn([u8]) -> Branch? fails BadVariant,
+) -> Step {
   :readback(Readback { registers, choose })
 }
 
