@@ -27,3 +27,9 @@ pub data Command { code: u8, parameters: List<u8> = [], delay: Delay = 0s }
 
 // A read is a command too, so it can have a delay of its own. `name` is for logs and reports.
 pub data Register { name: Text, address: u8, size: RegisterSize = 1, delay: Delay = 0s }
+
+fn is_awake_after(command: Command, was_awake: Bool) -> Bool {
+  if not command.parameters.is_empty() { return was_awake }
+  if command.code == reset_code or command.code == sleep_in_code { return false }
+  was_awake or command.code == sleep_out_code
+}

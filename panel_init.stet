@@ -15,6 +15,8 @@ pub type Delay = pacing.Delay
 // an interrupted run still owes. It's unique because a copy wouldn't know of that delay.
 pub unique type Runner {
   pacer: Pacer,
+  // Each run starts with this false, since the panel may have lost power since the last one.
+  is_awake: Bool = false,
   // What the latest run did, whether or not it finished.
   pub readonly log: RunLog,
 }
@@ -28,6 +30,7 @@ pub fn Runner.new() -> Runner uses Clock {
 pub fn Runner.run<E>(edit self, sequence: scope fn() -> List<Step> fails E) fails Stopped | E
     uses PanelBus, Clock, Timer {
   @log = RunLog { began: Clock.monotonic() }
+  @is_awake = false
   runs.keeping(() => @run_steps(sequence()))
 }
 
@@ -63,6 +66,7 @@ fn Runner.send(edit self, command: Command) fails Reason {
   started = @pacer.wait() else fail :interrupted
   answer = PanelBus.write(command.code, command.parameters)
   @log.add(started, if answer is :sent { :wrote(command) } else { :write_failed(command) })
+  if answer is :sent { @is_awake = is_awake_after(command, @is_awake) }
 
   // A command that failed may still have reached the panel, so it gets its delay too.
   is_rested = @pacer.rest(command.delay)
@@ -75,6 +79,9 @@ fn Runner.send(edit self, command: Command) fails Reason {
 }
 
 fn Runner.read(edit self, register: Register) -> List<u8> fails Reason {
+  // A sleeping panel can answer with anything, which could then match the wrong variant.
+  if not @is_awake { fail :asleep(register) }
+
   started = @pacer.wait() else fail :interrupted
   answer = PanelBus.read(register.address, register.size)
   event: Event = if answer is :answered(bytes) {

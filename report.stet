@@ -36,6 +36,7 @@ pub type Reason =
   | read_failed(Register, Text)
   | short_read(Register, List<u8>)
   | long_read(Register, List<u8>)
+  | asleep(Register)  // No sleep-out came before this read, or a reset or sleep-in undid it.
   | no_variant(List<u8>)
   | bad_variant(BadVariant)  // A readback's own function built one.
   | interrupted              // The task was canceled, or reached its deadline.

@@ -107,3 +107,35 @@ test "a stop's place leads through the variants that it's inside" {
     reason: :write_failed(Command { code: 0xb0 + u8(failing), .. }, "no acknowledgment"),
   }
 }
+
+test "no register is read unless a sleep-out has woken the panel" {
+  wake = Command { code: 0x11, delay: 120ms }
+  before = each<List<Command>>(
+    [],
+    [pixel_format()],
+    [Command { code: 0x11, parameters: [0x40] }],
+    [wake, Command { code: 0x10 }],
+    [wake, soft_reset()],
+  )
+  var runner = Runner.new()
+  expect runner.run(
+    () => before.map(Step.send) + [readback([maker()], trim_from_id)]
+  ) fails stop_at(before.size + 1, :asleep(maker()))
+  expect PanelBus.read never called
+}
+
+test "a vendor's setting that shares a code with reset or sleep-in leaves the panel awake" {
+  code = each<u8>(0x01, 0x10)
+  var runner = Runner.new()
+  expect runner.run(() => [
+    sleep_out(120ms),
+    command(code, [0x40]),
+    readback([maker()], trim_from_id),
+  ]) succeeds
+}
+
+test "a panel can be woken again, but an earlier run's sleep-out doesn't count" {
+  var runner = Runner.new()
+  runner.run(() => [sleep_out(120ms), sleep_in(5ms), reset(5ms)] + trimming())
+  expect runner.run(() => [readback([maker()], trim_from_id)]) fails stop_at(1, :asleep(maker()))
+}
