@@ -7,7 +7,7 @@ import runs
 import ./id_pattern
 import ./pacing { Pacer }
 
-part bus, report, steps, variants
+part bus, report, steps, variants, wording
 
 pub type Delay = pacing.Delay
 

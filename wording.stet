@@ -1,0 +1,73 @@
+// How logs and failures read as text.
+
+part of panel_init
+
+RunLog is Shown {
+  fn text(self) -> Text { @entries.map(entry => "{entry}").join("\n") }
+}
+
+Entry is Shown {
+  fn text(self) -> Text {
+    micros = @at.micros()
+    "{micros / 1000}.{(micros % 1000).zero_pad(3)}".pad_start(9) + " ms  {@event}"
+  }
+}
+
+Event is Shown {
+  fn text(self) -> Text {
+    match self {
+      :wrote(command) => "write {command}"
+      :write_failed(command) => "write {command} failed"
+      :read(register, bytes) => "read {register} {in_hex(bytes)}"
+      :read_failed(register) => "read {register} failed"
+      :chose(name) => "chose {name}"
+    }
+  }
+}
+
+Command is Shown {
+  fn text(self) -> Text {
+    if @parameters.is_empty() {
+      "0x{@code.hex(2)}"
+    } else {
+      "0x{@code.hex(2)} {in_hex(@parameters)}"
+    }
+  }
+}
+
+Register is Shown {
+  fn text(self) -> Text { "{@name} (0x{@address.hex(2)})" }
+}
+
+Stopped is Shown {
+  fn text(self) -> Text { "stopped at {@place}: {@reason}" }
+}
+
+Place is Shown {
+  fn text(self) -> Text {
+    @within.map(choice => "step {choice.step} > {choice.variant} > ").join("") + "step {@step}"
+  }
+}
+
+Reason is Shown {
+  fn text(self) -> Text {
+    match self {
+      :write_failed(command, why) => "couldn't write {command}: {why}"
+      :read_failed(register, why) => "couldn't read {register}: {why}"
+      :short_read(register, bytes) | :long_read(register, bytes) =>
+        "{register} returned {bytes.size.with_noun("byte", "bytes")} instead of {register.size}"
+      :asleep(register) => "can't read {register} until a sleep-out has woken the panel"
+      :no_variant(id) => "no variant matches the ID {in_hex(id)}"
+      :bad_variant(bad) => "{bad}"
+      :interrupted => "the run was canceled or ran out of time"
+    }
+  }
+}
+
+BadVariant is Shown {
+  fn text(self) -> Text {
+    "variant {@name} needs a mask and a value of {@id_size.with_noun("byte", "bytes")} each"
+  }
+}
+
+fn in_hex(bytes: [u8]) -> Text { "[{bytes.map(byte => byte.hex(2)).join(" ")}]" }

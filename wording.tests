@@ -1,0 +1,39 @@
+test "a log has a line for each event, with its time" {
+  log = RunLog {
+    began: Clock.monotonic(),
+    entries: [
+      Entry { at: 0s, event: :wrote(soft_reset()) },
+      Entry { at: 5007us, event: :read(revision(), [0x21, 0x07]) },
+      Entry { at: 120ms, event: :chose("rev B") },
+      Entry { at: 12s, event: :write_failed(pixel_format()) },
+      Entry { at: 1h, event: :read_failed(maker()) },
+    ],
+  }
+
+  expect "{log}".lines() == [
+    "    0.000 ms  write 0x01",
+    "    5.007 ms  read revision (0x04) [21 07]",
+    "  120.000 ms  chose rev B",
+    "12000.000 ms  write 0x3a [55] failed",
+    "3600000.000 ms  read maker (0xda) failed",
+  ]
+}
+
+test "a stop says where and why" {
+  place = Place { within: [Choice { step: 3, variant: "rev B" }], step: 2 }
+  stop = Stopped { place, reason: :short_read(revision(), [0x21]) }
+  expect "{stop}"
+    == "stopped at step 3 > rev B > step 2: revision (0x04) returned 1 byte instead of 2"
+}
+
+fn worded(reason: Reason) -> Text { "{reason}" }
+
+test worded {
+  :write_failed(pixel_format(), "parity")            => "couldn't write 0x3a [55]: parity"
+  :read_failed(maker(), "parity")                    => "couldn't read maker (0xda): parity"
+  :long_read(maker(), [1, 2])                        => "maker (0xda) returned 2 bytes instead of 1"
+  :asleep(maker())                                   => "can't read maker (0xda) until a sleep-out has woken the panel"
+  :no_variant([0x38, 0x0a])                          => "no variant matches the ID [38 0a]"
+  :bad_variant(BadVariant { name: "B", id_size: 3 }) => "variant B needs a mask and a value of 3 bytes each"
+  :interrupted                                       => "the run was canceled or ran out of time"
+}
