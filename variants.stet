@@ -9,10 +9,21 @@ pub data Variant { name: Text, mask: List<u8>, value: List<u8>, steps: List<Step
 // A variant whose mask or value isn't as long as the ID that it's for.
 pub data BadVariant { name: Text, id_size: Int }
 
-pub fn Variant.matches(self, id: [u8]) -> Bool { id_pattern.matches(id, @mask, @value) }
+pub fn Variant.matches(self, id: [u8]) -> Bool {
+  claim result == id_pattern.matches(id, @mask, @value)
+
+  id_pattern.matches(id, @mask, @value)
+}
 
 // Returns the position of the first variant that matches.
 pub fn first_match(variants: [Variant], id: [u8]) -> Size? {
+  claim (result is none) == every variant in variants { not variant.matches(id) }
+  claim if result is some(first) {
+    first < variants.size
+      and variants[first].matches(id)
+      and every earlier in 0..first { not variants[earlier].matches(id) }
+  }
+
   variants.find_where(variant => variant.matches(id))
 }
 
@@ -31,6 +42,13 @@ pub fn by_id(registers: [Register], take variants: List<Variant>) -> Step fails 
 }
 
 fn choose_variant(variants: [Variant], id: [u8]) -> Branch? {
+  claim match first_match(variants, id) {
+    some(first) => result is some(branch)
+      and branch.name == variants[first].name
+      and identical(branch.steps, variants[first].steps)
+    none => result is none
+  }
+
   variant = variants[try first_match(variants, id)]
   Branch { name: variant.name, steps: variant.steps }
 }
