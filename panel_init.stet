@@ -29,6 +29,35 @@ pub fn Runner.new() -> Runner uses Clock {
 // Unless it's interrupted, the last command's delay has elapsed by the time that it ends.
 pub fn Runner.run<E>(edit self, sequence: scope fn() -> List<Step> fails E) fails Stopped | E
     uses PanelBus, Clock, Timer {
+  // No command is sent before an earlier one's delay has elapsed, in this run or the next. `send`
+  // and `read` claim that each transfer starts its delay.
+  claim never uses PanelBus except [Runner.send, Runner.read]
+  claim before PanelBus.write(_, _) { delays_have_elapsed((old self).pacer.ready_at) }
+  claim before PanelBus.read(_, _) { delays_have_elapsed((old self).pacer.ready_at) }
+  claim @pacer.ready_at >= old @pacer.ready_at and is_past_every_delay(@pacer.ready_at)
+
+  // Nothing is sent after anything has gone wrong, and the run doesn't pass for a success.
+  claim before PanelBus.write(_, _) { all_went_well() }
+  claim before PanelBus.read(_, _) { all_went_well() }
+  claim if succeeds { all_went_well() }
+
+  // A read follows a sleep-out that nothing has undone.
+  claim before PanelBus.read(_, _) { PanelBus.write(sleep_out_code, []) returned :sent }
+  claim before PanelBus.read(_, _) {
+    after PanelBus.write(code, parameters) returned :sent {
+      if parameters.is_empty() and (code == reset_code or code == sleep_in_code) {
+        PanelBus.write(sleep_out_code, []) returned :sent
+      }
+    }
+  }
+
+  // A short read stops the run with its register named.
+  claim every PanelBus.read(address, size) returned answer {
+    if answer is :answered(bytes) and bytes.size < size {
+      fails Stopped { reason: :short_read(Register { address, size, .. }, bytes), .. }
+    }
+  }
+
   @log = RunLog { began: Clock.monotonic() }
   @is_awake = false
   runs.keeping(() => @run_steps(sequence()))
@@ -37,6 +66,9 @@ pub fn Runner.run<E>(edit self, sequence: scope fn() -> List<Step> fails E) fail
 fn Runner.run_steps(edit self, take steps: List<Step>) fails Stopped {
   var cursor = Cursor.new(steps)
   while cursor.next() is some(step) {
+    invariant @pacer.ready_at >= old @pacer.ready_at and is_past_every_delay(@pacer.ready_at)
+    invariant all_went_well()
+
     {
       match step {
         :send(command) => @send(command)
@@ -58,11 +90,32 @@ fn Runner.choose_branch(edit self, readback: Readback) -> Branch fails Reason {
 
 fn Runner.read_id(edit self, registers: [Register]) -> List<u8> fails Reason {
   var id = List<u8>()
-  for register in registers { id.append(@read(register)) }
+  for register in registers {
+    invariant @pacer.ready_at >= old @pacer.ready_at and is_past_every_delay(@pacer.ready_at)
+    invariant reads_were_whole()
+
+    id.append(@read(register))
+  }
+
   id
 }
 
 fn Runner.send(edit self, command: Command) fails Reason {
+  claim before PanelBus.write(code, parameters) {
+    code == command.code
+      and parameters == command.parameters
+      and last Clock.monotonic returned now
+      and now >= (old self).pacer.ready_at
+  }
+
+  claim after PanelBus.write returned _ {
+    any Clock.monotonic returned ended { @pacer.ready_at >= ended + command.delay }
+  }
+
+  claim @pacer.ready_at >= old @pacer.ready_at
+  claim PanelBus.write.calls.size <= 1
+  claim if succeeds { PanelBus.write returned :sent }
+
   started = @pacer.wait() else fail :interrupted
   answer = PanelBus.write(command.code, command.parameters)
   @log.add(started, if answer is :sent { :wrote(command) } else { :write_failed(command) })
@@ -79,6 +132,30 @@ fn Runner.send(edit self, command: Command) fails Reason {
 }
 
 fn Runner.read(edit self, register: Register) -> List<u8> fails Reason {
+  claim before PanelBus.read(address, size) {
+    address == register.address
+      and size == register.size
+      and (old self).is_awake
+      and last Clock.monotonic returned now
+      and now >= (old self).pacer.ready_at
+  }
+
+  claim after PanelBus.read returned _ {
+    any Clock.monotonic returned ended { @pacer.ready_at >= ended + register.delay }
+  }
+
+  claim @pacer.ready_at >= old @pacer.ready_at
+  claim PanelBus.read.calls.size <= 1
+  claim if succeeds {
+    result.size == register.size and PanelBus.read returned :answered(result)
+  }
+
+  claim every PanelBus.read returned answer {
+    if answer is :answered(bytes) and bytes.size < register.size {
+      fails Reason.short_read(register, bytes)
+    }
+  }
+
   // A sleeping panel can answer with anything, which could then match the wrong variant.
   if not @is_awake { fail :asleep(register) }
 
@@ -105,3 +182,26 @@ fn Runner.read(edit self, register: Register) -> List<u8> fails Reason {
 }
 
 const malformed_answer: Str = "the driver's answer was malformed"
+
+// The claims above are written in these terms.
+
+// Whether `time` is past the end of every delay that has been started.
+spec fn is_past_every_delay(time: MonotonicTime) -> Bool {
+  every Pacer.rest(pacer, _) returned _ { time >= pacer.ready_at }
+}
+
+// Whether the clock was last seen past every delay, including one that ends at `owed`.
+spec fn delays_have_elapsed(owed: MonotonicTime) -> Bool {
+  last Clock.monotonic returned now and now >= owed and is_past_every_delay(now)
+}
+
+spec fn reads_were_whole() -> Bool {
+  every PanelBus.read(_, size) returned answer { answer is :answered(bytes) and bytes.size == size }
+}
+
+spec fn all_went_well() -> Bool {
+  reads_were_whole()
+    and Runner.send never failed
+    and Runner.choose_branch never failed
+    and every PanelBus.write returned answer { answer is :sent }
+}
