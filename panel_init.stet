@@ -67,6 +67,8 @@ fn Runner.run_steps(edit self, take steps: List<Step>) fails Stopped {
   var cursor = Cursor.new(steps)
   while cursor.next() is some(step) {
     invariant @pacer.ready_at >= old @pacer.ready_at and is_past_every_delay(@pacer.ready_at)
+
+    // The first step that goes wrong ends the loop.
     invariant all_went_well()
 
     {
