@@ -13,3 +13,14 @@
 5. No ID register is read while the panel is asleep.
 6. Once a bring-up stops, nothing more is sent, and I'm told where and why.
 7. Every command that went to the bus is in the log, in order and with its time.
+
+## Other rules
+- A read is a command too. It waits for the delay before it, and a register may have a delay of its own.
+- A run waits out its last delay before it returns or fails, even if that command failed. Only a cancel or a deadline ends it sooner, and then the same runner's next run waits for the rest.
+- A read that returns more bytes than asked stops the sequence too.
+- Bits of a variant's value that are outside its mask are ignored.
+- The codes 0x01, 0x10 and 0x11 only mean reset, sleep-in and sleep-out when they have no parameters.
+- The runner never retries a transfer, and sets no time limit. A caller's deadline or cancel stops it as `interrupted`.
+- A transfer that failed or was interrupted is logged as failed, though it may have reached the panel.
+- Each run starts a new log, whose times count from the start of that run.
+- Steps are numbered from 1, and again from 1 in each variant.
