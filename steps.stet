@@ -16,17 +16,43 @@ pub data Readback {
 pub data Branch { name: Text, steps: List<Step> }
 
 pub fn command(code: u8, parameters: [u8] = [], delay: Delay = 0s) -> Step {
+  claim result.sends(code, parameters, delay)
+
   :send(Command { code, parameters, delay })
 }
 
-pub fn reset(delay: Delay) -> Step { command(reset_code, [], delay) }
-pub fn sleep_in(delay: Delay) -> Step { command(sleep_in_code, [], delay) }
-pub fn sleep_out(delay: Delay) -> Step { command(sleep_out_code, [], delay) }
+// These claims spell the codes out, so that they also check the constants.
+pub fn reset(delay: Delay) -> Step {
+  claim result.sends(0x01, [], delay)
+
+  command(reset_code, [], delay)
+}
+
+pub fn sleep_in(delay: Delay) -> Step {
+  claim result.sends(0x10, [], delay)
+
+  command(sleep_in_code, [], delay)
+}
+
+pub fn sleep_out(delay: Delay) -> Step {
+  claim result.sends(0x11, [], delay)
+
+  command(sleep_out_code, [], delay)
+}
+
+spec fn Step.sends(self, code: u8, parameters: [u8], delay: Duration) -> Bool {
+  self is :send(sent)
+    and sent.code == code
+    and sent.parameters == parameters
+    and sent.delay == delay
+}
 
 pub fn readback(
   registers: [Register],
   take choose: later nonblocking fn([u8]) -> Branch? fails BadVariant,
 ) -> Step {
+  claim result is :readback(made) and made.registers == registers and identical(made.choose, choose)
+
   :readback(Readback { registers, choose })
 }
 

@@ -139,3 +139,32 @@ test "a panel can be woken again, but an earlier run's sleep-out doesn't count" 
   runner.run(() => [sleep_out(120ms), sleep_in(5ms), reset(5ms)] + trimming())
   expect runner.run(() => [readback([maker()], trim_from_id)]) fails stop_at(1, :asleep(maker()))
 }
+
+test "each kind of command reaches the panel whole, and gets all of its delay" {
+  delay = each(1us, 1500us, 501ms, 24h)
+  gamma = List.filled_by(300, i => u8.wrap(i))
+  var runner = Runner.new()
+  runner.run(() => [
+    reset(delay),
+    sleep_out(delay),
+    command(0xe0, gamma, delay),
+    sleep_in(delay),
+    command(0x29),
+  ])
+  expect PanelBus.requests()
+    == [:write(0x01, []), :write(0x11, []), :write(0xe0, gamma), :write(0x10, []), :write(0x29, [])]
+  expect PanelBus.gaps().all(gap => gap >= delay)
+
+  // A test's timer rounds up to a millisecond, so only the log would show a delay that was rounded.
+  expect events(runner)[..4].all(event => event is :wrote(sent) and sent.delay == delay)
+}
+
+test "a readback reads every one of its registers" {
+  id = List.filled_by(each(3, 40), i => u8(0x80 + i))
+  for byte in id { PanelBus.registers[byte] = [byte] }
+  registers = id.map(address => Register { name: "ID {address}", address })
+  var runner = Runner.new()
+  runner.run(() => [sleep_out(120ms), readback(registers, trim_from_id)])
+  expect PanelBus.requests()[1..]
+    == id.map(address => Request.read(address, 1)) + [:write(0xc5, id)]
+}
