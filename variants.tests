@@ -36,6 +36,20 @@ test "an earlier variant wins over a more exact one" {
   expect first_match(three_revisions()[..2].reversed(), [0x38, 0x21, 0x07]) == 0
 }
 
+test "the first match wins however far down a long list it is" {
+  position = each(0, 8, 256, 999)
+  PanelBus.registers[0x04] = u16(position).be_bytes()
+  var runner = Runner.new()
+  runner.run(() => {
+    exact = List.filled_by(1000, i => named("{i}", [0xff, 0xff], u16(i).be_bytes()))
+    repeats = List.filled_by(1000, i => named("{i} again", [0xff, 0xff], u16(i).be_bytes()))
+    [sleep_out(120ms), by_id([revision()], exact + repeats + [named("other", [], [])])]
+  })
+
+  expect runner.log.variants() == ["{position}"]
+  expect PanelBus.requests()[2..] == [:write(0xe0, "{position}".bytes)]
+}
+
 test "a short read doesn't fall through to a variant that matches everything" {
   PanelBus.registers[0x04] = [0x21]
   var runner = Runner.new()
@@ -44,7 +58,7 @@ test "a short read doesn't fall through to a variant that matches everything" {
 }
 
 test "the run stops if no variant matches" {
-  count = each(0, 2)
+  count = each(0, 1, 2)
   PanelBus.registers[0xda] = [0x39]
   var runner = Runner.new()
   expect runner.run_revisions(count) fails stop_at(2, :no_variant([0x39, 0x21, 0x07]))
