@@ -2,6 +2,8 @@
 
 pub type Delay = Duration where it >= 0s
 
+const clock_tick = 1us
+
 pub type Pacer { pub readonly ready_at: MonotonicTime }
 
 pub fn Pacer.new() -> Pacer { Pacer { ready_at: MonotonicTime.distant_past() } }
@@ -10,7 +12,7 @@ pub fn Pacer.new() -> Pacer { Pacer { ready_at: MonotonicTime.distant_past() } }
 // comes first. It goes by the clock, so a timer that wakes early can't shorten a delay.
 pub fn Pacer.wait(self) -> MonotonicTime? {
   claim if result is some(now) { last Clock.monotonic returned now and now >= @ready_at }
-  claim (result is none) == (Timer.sleep returned :timed_out | :canceled | :malformed)
+  claim (result is none) == was_interrupted()
 
   loop {
     now = Clock.monotonic()
@@ -23,12 +25,28 @@ pub fn Pacer.wait(self) -> MonotonicTime? {
 // interrupted, and then `wait` owes the rest.
 pub fn Pacer.rest(edit self, delay: Delay) -> Bool {
   claim @ready_at >= old @ready_at
-  claim any Clock.monotonic returned ended { @ready_at >= ended + delay }
+  claim @has_started(delay)
   claim if result { last Clock.monotonic returned now and now >= @ready_at }
+  claim result == not was_interrupted()
 
   @ready_at = max(@ready_at, Clock.monotonic() + delay)
 
-  // The clock rounds down to a microsecond, so `wait` alone could end a fraction of one too soon.
-  if delay > 0s and Timer.sleep(delay) is not :woke { return false }
+  // The clock rounds down to a tick, so `wait` alone could end a fraction of one too soon. A sleep
+  // of the whole delay makes up for that. If it's cut short, an extra tick has to.
+  if delay > 0s and Timer.sleep(delay) is not :woke {
+    @ready_at += clock_tick
+    return false
+  }
+
   @wait() is not none
 }
+
+// Whether `ready_at` is a whole delay past a reading of the clock, with its rounding made up for.
+pub spec fn Pacer.has_started(self, delay: Duration) -> Bool {
+  is_exact = delay == 0s or Timer.sleep(delay) returned :woke
+  any Clock.monotonic returned ended {
+    @ready_at >= ended + delay and (is_exact or @ready_at >= ended + delay + 1us)
+  }
+}
+
+pub spec fn was_interrupted() -> Bool { Timer.sleep returned :timed_out | :canceled | :malformed }

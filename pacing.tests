@@ -32,5 +32,46 @@ test "the rest of an interrupted delay is still owed" {
   start = Clock.monotonic()
   expect not tasks.limit_waits(50ms, () => pacer.rest(120ms))
   expect tasks.limit_waits(50ms, () => pacer.wait()) is none
-  expect pacer.wait() == start + 120ms
+
+  // An interruption adds a tick of the clock, which a test's timer rounds up to a millisecond.
+  expect pacer.ready_at == start + 120ms + 1us
+  expect pacer.wait() == start + 121ms
+}
+
+// Real time passes between a clock's ticks. This keeps it in nanoseconds, and rounds it down when
+// it's read, as a real clock does.
+type FineTime { origin: MonotonicTime, nanos: Int, deadline: Int? = none }
+
+FineTime is Clock {
+  fn monotonic(self) -> MonotonicTime { @origin + @nanos / 1000 * 1us }
+  fn monotonic_micros(self) -> Int { @nanos / 1000 }
+  forward now
+}
+
+FineTime is Timer {
+  fn sleep(edit self, time: Duration) -> Timer.sleep {
+    end = @nanos + time.micros() * 1000
+    @nanos = min(end, @deadline else end)
+    if @nanos == end { :woke } else { :canceled }
+  }
+
+  forward block_core
+}
+
+test "the clock's rounding doesn't shorten a delay" {
+  delay = each(1us, 1500us, 120ms)
+  ended = each(0, 1, 999)
+  var pacer = Pacer.new(), time = FineTime { origin: Clock.monotonic(), nanos: ended }
+  with Clock, Timer = edit time { expect pacer.rest(delay) }
+  expect time.nanos - ended == delay.micros() * 1000
+}
+
+test "the clock's rounding doesn't shorten a delay that was interrupted" {
+  ended = each(0, 1, 999)
+  var pacer = Pacer.new(), time = FineTime { origin: Clock.monotonic(), nanos: ended }
+  time.deadline = each(1000, 2500, 4999)
+  with Clock, Timer = edit time { expect not pacer.rest(5us) }
+  time.deadline = none
+  with Clock, Timer = edit time { expect pacer.wait() is not none }
+  expect time.nanos - ended >= 5000
 }

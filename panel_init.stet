@@ -110,10 +110,7 @@ fn Runner.send(edit self, command: Command) fails Reason {
       and now >= (old self).pacer.ready_at
   }
 
-  claim after PanelBus.write returned _ {
-    any Clock.monotonic returned ended { @pacer.ready_at >= ended + command.delay }
-  }
-
+  claim after PanelBus.write returned _ { @pacer.has_started(command.delay) }
   claim @pacer.ready_at >= old @pacer.ready_at
   claim PanelBus.write.calls.size <= 1
   claim if succeeds { PanelBus.write returned :sent }
@@ -142,10 +139,7 @@ fn Runner.read(edit self, register: Register) -> List<u8> fails Reason {
       and now >= (old self).pacer.ready_at
   }
 
-  claim after PanelBus.read returned _ {
-    any Clock.monotonic returned ended { @pacer.ready_at >= ended + register.delay }
-  }
-
+  claim after PanelBus.read returned _ { @pacer.has_started(register.delay) }
   claim @pacer.ready_at >= old @pacer.ready_at
   claim PanelBus.read.calls.size <= 1
   claim if succeeds {
