@@ -8,6 +8,7 @@ import ./id_pattern
 import ./pacing { Pacer }
 
 part bus, report, steps, variants, wording
+part rules/logging
 
 pub type Delay = pacing.Delay
 
@@ -58,18 +59,31 @@ pub fn Runner.run<E>(edit self, sequence: scope fn() -> List<Step> fails E) fail
     }
   }
 
+  // The log has this run's transfers and no others, however the run ends. `send` and `read` claim
+  // that each is added last and with its time, and no entry changes after that.
+  claim @log.shows_every_transfer() and @log.keeps_every_entry()
+  claim Clock.monotonic.calls.first() is some(call) and call.result == @log.began
+
   @log = RunLog { began: Clock.monotonic() }
   @is_awake = false
   runs.keeping(() => @run_steps(sequence()))
 }
 
 fn Runner.run_steps(edit self, take steps: List<Step>) fails Stopped {
+  proved require @log.entries.is_empty()
+  claim @pacer.ready_at >= old @pacer.ready_at and is_past_every_delay(@pacer.ready_at)
+  claim if succeeds { all_went_well() }
+  claim if fails stop { names_any_short_read(stop.reason) }
+  claim @log.shows_every_transfer() and @log.keeps_every_entry() and @log.began == old @log.began
+
   var cursor = Cursor.new(steps)
   while cursor.next() is some(step) {
     invariant @pacer.ready_at >= old @pacer.ready_at and is_past_every_delay(@pacer.ready_at)
 
     // The first step that goes wrong ends the loop.
     invariant all_went_well()
+    invariant @log.shows_every_transfer() and @log.keeps_every_entry()
+    invariant @log.began == old @log.began
 
     {
       match step {
@@ -83,6 +97,11 @@ fn Runner.run_steps(edit self, take steps: List<Step>) fails Stopped {
 }
 
 fn Runner.choose_branch(edit self, readback: Readback) -> Branch fails Reason {
+  claim @pacer.ready_at >= old @pacer.ready_at and is_past_every_delay(@pacer.ready_at)
+  claim if succeeds { reads_were_whole() }
+  claim if fails reason { names_any_short_read(reason) }
+  claim @log.has_only_gained_reads((old self).log)
+
   id = @read_id(readback.registers)
   choice = readback.choose(id) catch bad { fail :bad_variant(bad) }
   branch = take choice else fail :no_variant(id)
@@ -91,10 +110,16 @@ fn Runner.choose_branch(edit self, readback: Readback) -> Branch fails Reason {
 }
 
 fn Runner.read_id(edit self, registers: [Register]) -> List<u8> fails Reason {
+  claim @pacer.ready_at >= old @pacer.ready_at and is_past_every_delay(@pacer.ready_at)
+  claim if succeeds { reads_were_whole() }
+  claim if fails reason { names_any_short_read(reason) }
+  claim @log.has_only_gained_reads((old self).log)
+
   var id = List<u8>()
   for register in registers {
     invariant @pacer.ready_at >= old @pacer.ready_at and is_past_every_delay(@pacer.ready_at)
     invariant reads_were_whole()
+    invariant @log.has_only_gained_reads((old self).log)
 
     id.append(@read(register))
   }
@@ -114,6 +139,9 @@ fn Runner.send(edit self, command: Command) fails Reason {
   claim @pacer.ready_at >= old @pacer.ready_at
   claim PanelBus.write.calls.size <= 1
   claim if succeeds { PanelBus.write returned :sent }
+
+  claim before PanelBus.write(_, _) { is_at_start_time() }
+  claim @log.has_gained((old self).log, write_event(command))
 
   started = @pacer.wait() else fail :interrupted
   answer = PanelBus.write(command.code, command.parameters)
@@ -151,6 +179,9 @@ fn Runner.read(edit self, register: Register) -> List<u8> fails Reason {
       fails Reason.short_read(register, bytes)
     }
   }
+
+  claim before PanelBus.read(_, _) { is_at_start_time() }
+  claim @log.has_gained((old self).log, read_event(register))
 
   // A sleeping panel can answer with anything, which could then match the wrong variant.
   if not @is_awake { fail :asleep(register) }
@@ -200,4 +231,15 @@ spec fn all_went_well() -> Bool {
     and Runner.send never failed
     and Runner.choose_branch never failed
     and every PanelBus.write returned answer { answer is :sent }
+}
+
+spec fn names_any_short_read(reason: Reason) -> Bool {
+  every PanelBus.read(address, size) returned answer {
+    if answer is :answered(bytes) and bytes.size < size {
+      reason is :short_read(register, got)
+        and register.address == address
+        and register.size == size
+        and got == bytes
+    }
+  }
 }
