@@ -8,7 +8,7 @@ import ./id_pattern
 import ./pacing { Pacer }
 
 part bus, report, steps, variants, wording
-part rules/logging
+part rules/logging, rules/order
 
 pub type Delay = pacing.Delay
 

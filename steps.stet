@@ -69,10 +69,23 @@ fn Level.new(take steps: List<Step>) -> Level {
   Level { left }
 }
 
-fn Cursor.new(take steps: List<Step>) -> Cursor { Cursor { current: Level.new(steps) } }
+fn Cursor.new(take steps: List<Step>) -> Cursor {
+  claim identical(result.left(), numbered(steps, [], 0))
+
+  Cursor { current: Level.new(steps) }
+}
 
 fn Cursor.next(edit self) -> Step? {
+  spec was_left = (old self).left()
+
+  claim (result is none) == was_left.is_empty()
+  claim if result is some(step) {
+    identical(step, was_left[0].step) and @is_at(was_left[0]) and identical(@left(), was_left[1..])
+  }
+
   while @current.left.is_empty() {
+    invariant identical(@left(), was_left)
+
     (level, _) = try @outer.pop()
     @current = level
   }
@@ -82,6 +95,10 @@ fn Cursor.next(edit self) -> Step? {
 }
 
 fn Cursor.enter(edit self, take branch: Branch) {
+  spec within = path_through(old @outer) + [(Int(old @current.taken), old branch.name)]
+
+  claim identical(@left(), numbered(branch.steps, within, 0) + (old self).left())
+
   Branch { name, steps } = take branch
   level = replace(edit @current, Level.new(steps))
   @outer.push((level, name))
@@ -89,6 +106,10 @@ fn Cursor.enter(edit self, take branch: Branch) {
 
 // Returns the place of the step that was handed out last.
 fn Cursor.place(self) -> Place {
+  claim every due: Due {
+    if @is_at(due) { result.is_of(due) }
+  }
+
   Place {
     within: @outer.map(((level, variant)) => Choice { step: level.taken, variant }),
     step: @current.taken,
