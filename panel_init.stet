@@ -59,6 +59,14 @@ pub fn Runner.run<E>(edit self, sequence: scope fn() -> List<Step> fails E) fail
     }
   }
 
+  // `run_steps` does all the work, and claims the order of the steps and the place of a stop.
+  claim never uses PanelBus except [Runner.run_steps]
+  claim Runner.run_steps.calls.size <= 1
+  claim if succeeds { Runner.run_steps returned _ }
+  claim every Runner.run_steps failed stop {
+    fails Stopped { place: stop.place, reason: stop.reason }
+  }
+
   // The log has this run's transfers and no others, however the run ends. `send` and `read` claim
   // that each is added last and with its time, and no entry changes after that.
   claim @log.shows_every_transfer() and @log.keeps_every_entry()
@@ -66,11 +74,21 @@ pub fn Runner.run<E>(edit self, sequence: scope fn() -> List<Step> fails E) fail
 
   @log = RunLog { began: Clock.monotonic() }
   @is_awake = false
-  runs.keeping(() => @run_steps(sequence()))
+  var history: History = proof_only([])
+  runs.keeping(() => @run_steps(sequence(), edit history))
 }
 
-fn Runner.run_steps(edit self, take steps: List<Step>) fails Stopped {
-  proved require @log.entries.is_empty()
+fn Runner.run_steps(edit self, take steps: List<Step>, edit history: History) fails Stopped {
+  proved require @log.entries.is_empty() and history.is_empty()
+
+  // A run takes every step in order and does nothing else. If it stops, it names the first step
+  // that it didn't finish.
+  claim if succeeds {
+    progress(steps, history).left.is_empty() and @log.actions() == progress(steps, history).done
+  }
+
+  claim if fails stop { progress(steps, history).stopped_at(stop.place, @log) }
+
   claim @pacer.ready_at >= old @pacer.ready_at and is_past_every_delay(@pacer.ready_at)
   claim if succeeds { all_went_well() }
   claim if fails stop { names_any_short_read(stop.reason) }
@@ -84,11 +102,16 @@ fn Runner.run_steps(edit self, take steps: List<Step>) fails Stopped {
     invariant all_went_well()
     invariant @log.shows_every_transfer() and @log.keeps_every_entry()
     invariant @log.began == old @log.began
+    invariant identical(cursor.left(), progress(old steps, history).left)
+    invariant @log.actions() == progress(old steps, history).done
 
     {
       match step {
-        :send(command) => @send(command)
-        :readback(readback) => cursor.enter(@choose_branch(readback))
+        :send(command) => {
+          @send(command)
+          history = proof_only(history + [none])
+        }
+        :readback(readback) => cursor.enter(@choose_branch(readback, edit history))
       }
     } catch reason {
       fail Stopped { place: cursor.place(), reason }
@@ -96,27 +119,59 @@ fn Runner.run_steps(edit self, take steps: List<Step>) fails Stopped {
   }
 }
 
-fn Runner.choose_branch(edit self, readback: Readback) -> Branch fails Reason {
+fn Runner.choose_branch(edit self, readback: Readback, edit history: History) -> Branch
+    fails Reason {
+  spec done = (old self).log.actions()
+  spec reads = transfers_of(:readback(readback))
+
+  // The choice is made once, from the bytes of all the registers, joined in order.
+  claim before Readback.ask(_, id, _) {
+    id == bytes_read()
+      and reads_were_whole()
+      and PanelBus.read.calls.size == readback.registers.size
+      and Readback.ask never called
+  }
+
+  claim identical(history, if succeeds { old history + [result] } else { old history })
+  claim if succeeds {
+    Readback.ask returned _ and @log.actions() == done + reads + [:choose(result.name)]
+  }
+
+  claim if fails { @log.is_partway(done, reads) }
+
   claim @pacer.ready_at >= old @pacer.ready_at and is_past_every_delay(@pacer.ready_at)
   claim if succeeds { reads_were_whole() }
   claim if fails reason { names_any_short_read(reason) }
   claim @log.has_only_gained_reads((old self).log)
 
   id = @read_id(readback.registers)
-  choice = readback.choose(id) catch bad { fail :bad_variant(bad) }
+  choice = readback.ask(id, edit history) catch bad { fail :bad_variant(bad) }
   branch = take choice else fail :no_variant(id)
   @log.add(Clock.monotonic(), :chose(branch.name))
   branch
 }
 
 fn Runner.read_id(edit self, registers: [Register]) -> List<u8> fails Reason {
+  spec done = (old self).log.actions()
+  spec reads = registers.map(register => Action.read(register))
+
+  claim if succeeds {
+    result == bytes_read()
+      and PanelBus.read.calls.size == registers.size
+      and @log.actions() == done + reads
+  }
+
+  claim if fails { @log.is_partway(done, reads) }
+
   claim @pacer.ready_at >= old @pacer.ready_at and is_past_every_delay(@pacer.ready_at)
   claim if succeeds { reads_were_whole() }
   claim if fails reason { names_any_short_read(reason) }
   claim @log.has_only_gained_reads((old self).log)
 
   var id = List<u8>()
-  for register in registers {
+  for at, register in registers {
+    invariant id == bytes_read() and PanelBus.read.calls.size == at
+    invariant @log.actions() == done + reads[..at]
     invariant @pacer.ready_at >= old @pacer.ready_at and is_past_every_delay(@pacer.ready_at)
     invariant reads_were_whole()
     invariant @log.has_only_gained_reads((old self).log)
@@ -243,3 +298,5 @@ spec fn names_any_short_read(reason: Reason) -> Bool {
     }
   }
 }
+
+spec fn bytes_read() -> [u8] { reads_made().flat_map(read => read.bytes else []) }

@@ -56,6 +56,18 @@ pub fn readback(
   :readback(Readback { registers, choose })
 }
 
+// A claim can't name a call of `choose`, so the runner's claims name this instead.
+fn Readback.ask(self, id: [u8], edit history: History) -> Branch? fails BadVariant {
+  claim identical(
+    history,
+    if succeeds and result is not none { old history + [result] } else { old history },
+  )
+
+  choice = @choose(id)
+  history = proof_only(if choice is none { history } else { history + [choice] })
+  choice
+}
+
 // Hands out a sequence's steps in order. It keeps a list of the branches that it's inside, so that
 // their depth isn't limited by the call stack.
 type Cursor { current: Level, outer: List<(Level, Text)> = [] }
