@@ -8,7 +8,7 @@ import ./id_pattern
 import ./pacing { Pacer }
 
 part bus, report, steps, variants, wording
-part rules/logging, rules/order
+part rules/logging, rules/order, rules/stopping
 
 pub type Delay = pacing.Delay
 
@@ -59,6 +59,9 @@ pub fn Runner.run<E>(edit self, sequence: scope fn() -> List<Step> fails E) fail
     }
   }
 
+  // A run only stops for something that happened, and says what that was.
+  claim if fails Stopped { reason, .. } { @log.bears_out(reason, was_woken()) }
+
   // `run_steps` does all the work, and claims the order of the steps and the place of a stop.
   claim never uses PanelBus except [Runner.run_steps]
   claim Runner.run_steps.calls.size <= 1
@@ -79,7 +82,7 @@ pub fn Runner.run<E>(edit self, sequence: scope fn() -> List<Step> fails E) fail
 }
 
 fn Runner.run_steps(edit self, take steps: List<Step>, edit history: History) fails Stopped {
-  proved require @log.entries.is_empty() and history.is_empty()
+  proved require @log.entries.is_empty() and history.is_empty() and not @is_awake
 
   // A run takes every step in order and does nothing else. If it stops, it names the first step
   // that it didn't finish.
@@ -92,6 +95,7 @@ fn Runner.run_steps(edit self, take steps: List<Step>, edit history: History) fa
   claim @pacer.ready_at >= old @pacer.ready_at and is_past_every_delay(@pacer.ready_at)
   claim if succeeds { all_went_well() }
   claim if fails stop { names_any_short_read(stop.reason) }
+  claim if fails stop { @log.bears_out(stop.reason, was_woken()) }
   claim @log.shows_every_transfer() and @log.keeps_every_entry() and @log.began == old @log.began
 
   var cursor = Cursor.new(steps)
@@ -102,6 +106,7 @@ fn Runner.run_steps(edit self, take steps: List<Step>, edit history: History) fa
     invariant all_went_well()
     invariant @log.shows_every_transfer() and @log.keeps_every_entry()
     invariant @log.began == old @log.began
+    invariant @is_awake == was_woken()
     invariant identical(cursor.left(), progress(old steps, history).left)
     invariant @log.actions() == progress(old steps, history).done
 
@@ -141,7 +146,10 @@ fn Runner.choose_branch(edit self, readback: Readback, edit history: History) ->
 
   claim @pacer.ready_at >= old @pacer.ready_at and is_past_every_delay(@pacer.ready_at)
   claim if succeeds { reads_were_whole() }
-  claim if fails reason { names_any_short_read(reason) }
+  claim if fails reason {
+    names_any_short_read(reason) and @log.bears_out(reason, @is_awake)
+  }
+
   claim @log.has_only_gained_reads((old self).log)
 
   id = @read_id(readback.registers)
@@ -165,7 +173,10 @@ fn Runner.read_id(edit self, registers: [Register]) -> List<u8> fails Reason {
 
   claim @pacer.ready_at >= old @pacer.ready_at and is_past_every_delay(@pacer.ready_at)
   claim if succeeds { reads_were_whole() }
-  claim if fails reason { names_any_short_read(reason) }
+  claim if fails reason {
+    names_any_short_read(reason) and @log.bears_out(reason, @is_awake)
+  }
+
   claim @log.has_only_gained_reads((old self).log)
 
   var id = List<u8>()
@@ -235,6 +246,7 @@ fn Runner.read(edit self, register: Register) -> List<u8> fails Reason {
     }
   }
 
+  claim if fails :asleep(named) { named == register }
   claim before PanelBus.read(_, _) { is_at_start_time() }
   claim @log.has_gained((old self).log, read_event(register))
 

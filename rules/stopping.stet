@@ -1,0 +1,37 @@
+// The terms of the claims that a run only stops for a reason, and gives the true one.
+
+part of panel_init
+
+// Whether `reason` really happened. One that's about a transfer has to be about the last one.
+spec fn RunLog.bears_out(self, reason: Reason, is_awake: Bool) -> Bool {
+  match reason {
+    :write_failed(command, why) => @ends_with(:write_failed(command))
+      and (PanelBus.write returned :failed(why) or PanelBus.write returned :malformed)
+    :read_failed(register, why) => @ends_with(:read_failed(register))
+      and (PanelBus.read returned :failed(why) or PanelBus.read returned :malformed)
+    :short_read(register, bytes) =>
+      @ends_with(:read(register, bytes)) and bytes.size < register.size
+    :long_read(register, bytes) => @ends_with(:read(register, bytes)) and bytes.size > register.size
+    :asleep(_) => not is_awake
+    :no_variant(id) => last Readback.ask(_, asked, _) returned _ and asked == id
+    :bad_variant(bad) => Readback.ask failed bad
+    :interrupted => pacing.was_interrupted()
+      or PanelBus.write returned :timed_out | :canceled
+      or PanelBus.read returned :timed_out | :canceled
+  }
+}
+
+spec fn RunLog.ends_with(self, event: Event) -> Bool {
+  @entries.last() is some(entry) and entry.event == event
+}
+
+// Whether this run has sent a sleep-out that no reset or sleep-in has undone.
+spec fn was_woken() -> Bool {
+  writes_made().filter(changes_power).last() is some(write) and write.code == sleep_out_code
+}
+
+spec fn changes_power(write: Write) -> Bool {
+  write.was_sent
+    and write.parameters.is_empty()
+    and (write.code == reset_code or write.code == sleep_in_code or write.code == sleep_out_code)
+}
