@@ -91,3 +91,13 @@ test "a bad variant that's built during the run stops it" {
     :bad_variant(BadVariant { name: "typo", id_size: 2 }),
   )
 }
+
+test "a sequence that can't be built leaves an empty log, and not the last run's" {
+  var runner = Runner.new()
+  runner.run_revisions(3)
+  expect runner.run(() => [by_id([maker()], [named("typo", [1, 1], [1, 1])])]) fails BadVariant {
+    ..,
+  }
+
+  expect runner.log.entries.is_empty()
+}

@@ -1,6 +1,7 @@
 // The delays as the panel sees them, when runs are cut short and retried on a faulty bus.
 
 import panel_init { FakePanel, PanelBus, Register, Request, Runner, Step, Variant, command }
+import sim
 import tasks
 
 with PanelBus = FakePanel {
@@ -41,6 +42,28 @@ fn needed_after(request: Request) -> Duration {
   }
 }
 
+// Checks the latest run's log against the transfers that the panel saw, from the one at `first`.
+fn expect_a_true_log(runner: Runner, first: Size) {
+  logged = runner.log.entries.filter_map(entry => {
+    request: Request = match entry.event {
+      :wrote(sent) | :write_failed(sent) => :write(sent.code, sent.parameters)
+      :read(register, _) | :read_failed(register) => :read(register.address, register.size)
+      :chose(_) => return none
+    }
+
+    (request, runner.log.began + entry.at)
+  })
+
+  seen = PanelBus.transfers[first..].map(transfer => (transfer.request, transfer.started))
+  expect logged.first_items(seen.size) == seen
+
+  // A transfer that starts once the deadline has passed fails without reaching the driver.
+  if logged.size > seen.size {
+    expect logged.size == seen.size + 1
+    expect runner.log.entries.last()?.event is some(:write_failed(_) | :read_failed(_))
+  }
+}
+
 fn expect_a_clean_finish(edit runner: Runner) {
   runner.run(sequence)
   expect runner.log.variants() == ["B"]
@@ -73,4 +96,55 @@ test "no delay is shortened when the bus loses and delays transfers" {
   })
 
   expect_a_clean_finish(edit runner)
+}
+
+test "each run's log is true, whenever a deadline ends it" (deadlines: List<u8>) {
+  // Otherwise a transfer would reach the panel a little after the time that it started.
+  sim.set_max_delay(0ms)
+  var runner = Runner.new()
+  for deadline in deadlines {
+    first = PanelBus.transfers.size
+    tasks.limit_waits(Int(deadline) * 1ms, () => runner.run(sequence)) catch _ {}
+    expect_a_true_log(runner, first)
+  }
+}
+
+test "a cancel stops the run at the step that it's in, with a true log" {
+  sim.set_max_delay(0ms)
+
+  // Each pair of times falls in a transfer, and then in its delay.
+  (time, place, transfers) = each<(Duration, Str, Size)>(
+    (1ms, "step 1", 1),
+    (12ms, "step 1", 1),
+    (14ms, "step 2", 2),
+    (135ms, "step 2", 2),
+    (137ms, "step 3", 3),
+    (153ms, "step 3", 3),
+    (155ms, "step 3 > B > step 1", 4),
+    (186ms, "step 3 > B > step 1", 4),
+    (188ms, "step 4", 5),
+    (209ms, "step 4", 5),
+  )
+  var runner = Runner.new()
+  outcome = {
+    tasks.cancel_when(() => runner.run(sequence), () => _ = Timer.sleep(time))
+    "finished"
+  } catch stop {
+    "{stop}"
+  }
+
+  expect outcome == "stopped at {place}: the run was canceled or ran out of time"
+  expect PanelBus.transfers.size == transfers
+  expect_a_true_log(runner, 0)
+  expect_a_clean_finish(edit runner)
+}
+
+test "a run that's already canceled sends nothing" {
+  PanelBus.transfer_time = 0s
+  var runner = Runner.new()
+  expect tasks.cancel_when(
+    () => runner.run(() => [command(0xb0), command(0xb1)]),
+    () => {},
+  ) fails panel_init.Stopped { reason: :interrupted, .. }
+  expect PanelBus.transfers.is_empty()
 }
