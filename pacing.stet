@@ -42,11 +42,12 @@ pub fn Pacer.rest(edit self, delay: Delay) -> Bool {
 }
 
 // Whether `ready_at` is a whole delay past a reading of the clock, with its rounding made up for.
+// Giving the question about the sleep a name would have the compiler refuse a driver that sleeps.
 pub spec fn Pacer.has_started(self, delay: Duration) -> Bool {
-  is_exact = delay == 0s or Timer.sleep(delay) returned :woke
-  any Clock.monotonic returned ended {
-    @ready_at >= ended + delay and (is_exact or @ready_at >= ended + delay + 1us)
-  }
+  any Clock.monotonic returned ended { @ready_at >= ended + delay }
+    and (delay == 0s
+      or Timer.sleep(delay) returned :woke
+      or any Clock.monotonic returned ended { @ready_at >= ended + delay + 1us })
 }
 
 pub spec fn was_interrupted() -> Bool { Timer.sleep returned :timed_out | :canceled | :malformed }

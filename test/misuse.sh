@@ -1,0 +1,68 @@
+#!/bin/sh
+# Checks that a program can't get around the runner's rules. It runs in the package's folder.
+set -eu
+
+mkdir -p tmp
+program=tmp/misuse.stet
+trap 'rm -f "$program"' EXIT
+
+# Runs a program whose main has these lines, and prints what it or the compiler said.
+run() {
+  cat > "$program" <<END
+import panel_init
+
+type Board {}
+
+Board is panel_init.PanelBus {
+  fn write(self, _code: u8, _parameters: [u8]) -> panel_init.PanelBus.write {
+    _ = Timer.sleep(1ms)
+    :sent
+  }
+
+  fn read(self, _address: u8, _size: panel_init.RegisterSize) -> panel_init.PanelBus.read {
+    :answered([0])
+  }
+}
+
+fn main() {
+  var runner = panel_init.Runner.new()
+  with panel_init.PanelBus = (Board {}) {
+    $1
+    runner.run(() => [panel_init.command(0x29)])
+  }
+}
+END
+  stet run "$program" 2>&1
+}
+
+# Takes what the misuse is, the words that have to be in the refusal, and the misuse's line.
+refused() {
+  if said=$(run "$3"); then
+    echo "this was allowed: $1"
+    exit 1
+  fi
+
+  case $said in
+    *"$2"*) ;;
+    *) echo "$1 was refused for another reason: $said"; exit 1 ;;
+  esac
+}
+
+# The program has to work without a misuse, or its refusals would show nothing. This also
+# checks that the runner's claims allow a driver that sleeps, which no test is held to.
+run 'runner.run(() => [panel_init.readback([], _ => panel_init.Branch { name: "", steps: [] })])'
+
+refused "a readback that writes to the bus, with no delay or log entry" 'error: waits:' \
+  'runner.run(() => [panel_init.readback([], _ => { _ = panel_init.PanelBus.write(0, []); none })])'
+
+refused "a copy of a runner, which wouldn't know of later delays" 'is a `unique` type' \
+  'var twin = copy runner; twin.run(() => [])'
+
+refused "an edit to the log" 'error: private-field:' \
+  'runner.log.entries.clear()'
+
+refused "a negative delay" 'not a valid Delay' \
+  'runner.run(() => [panel_init.command(0x29, [], (Env.args().size - 1) * 1ms)])'
+
+refused "a register of no bytes" 'not a valid RegisterSize' \
+  '_ = panel_init.Register { name: "ID", address: 4, size: Env.args().size }'
