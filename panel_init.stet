@@ -43,14 +43,7 @@ pub fn Runner.run<E>(edit self, sequence: scope fn() -> List<Step> fails E) fail
   claim if succeeds { all_went_well() }
 
   // A read follows a sleep-out that nothing has undone.
-  claim before PanelBus.read(_, _) { PanelBus.write(sleep_out_code, []) returned :sent }
-  claim before PanelBus.read(_, _) {
-    after PanelBus.write(code, parameters) returned :sent {
-      if parameters.is_empty() and (code == reset_code or code == sleep_in_code) {
-        PanelBus.write(sleep_out_code, []) returned :sent
-      }
-    }
-  }
+  claim before PanelBus.read(_, _) { sleep_out_stands() }
 
   // A short read stops the run with its register named.
   claim every PanelBus.read(address, size) returned answer {
@@ -92,6 +85,16 @@ fn Runner.run_steps(edit self, take steps: List<Step>, edit history: History) fa
 
   claim if fails stop { progress(steps, history).stopped_at(stop.place, @log) }
 
+  // Here and in the helpers below, claims like these pass on what the ones on `run` need. Without
+  // them its proof has to search the helpers' code, which is slow and can fail.
+  claim before PanelBus.write(_, _) {
+    delays_have_elapsed((old self).pacer.ready_at) and all_went_well()
+  }
+
+  claim before PanelBus.read(_, _) {
+    delays_have_elapsed((old self).pacer.ready_at) and all_went_well() and sleep_out_stands()
+  }
+
   claim @pacer.ready_at >= old @pacer.ready_at and is_past_every_delay(@pacer.ready_at)
   claim if succeeds { all_went_well() }
   claim if fails stop { names_any_short_read(stop.reason) }
@@ -107,6 +110,9 @@ fn Runner.run_steps(edit self, take steps: List<Step>, edit history: History) fa
     invariant @log.shows_every_transfer() and @log.keeps_every_entry()
     invariant @log.began == old @log.began
     invariant @is_awake == was_woken()
+
+    // The prover can do without this, but only by a long search.
+    invariant if @is_awake { sleep_out_stands() }
     invariant identical(cursor.left(), progress(old steps, history).left)
     invariant @log.actions() == progress(old steps, history).done
 
@@ -144,6 +150,7 @@ fn Runner.choose_branch(edit self, readback: Readback, edit history: History) ->
 
   claim if fails { @log.is_partway(done, reads) }
 
+  claim before PanelBus.read(_, _) { (old self).may_read() }
   claim @pacer.ready_at >= old @pacer.ready_at and is_past_every_delay(@pacer.ready_at)
   claim if succeeds { reads_were_whole() }
   claim if fails reason {
@@ -171,6 +178,7 @@ fn Runner.read_id(edit self, registers: [Register]) -> List<u8> fails Reason {
 
   claim if fails { @log.is_partway(done, reads) }
 
+  claim before PanelBus.read(_, _) { (old self).may_read() }
   claim @pacer.ready_at >= old @pacer.ready_at and is_past_every_delay(@pacer.ready_at)
   claim if succeeds { reads_were_whole() }
   claim if fails reason {
@@ -289,8 +297,22 @@ spec fn delays_have_elapsed(owed: MonotonicTime) -> Bool {
   last Clock.monotonic returned now and now >= owed and is_past_every_delay(now)
 }
 
+spec fn sleep_out_stands() -> Bool {
+  PanelBus.write(sleep_out_code, []) returned :sent
+    and after PanelBus.write(code, parameters) returned :sent {
+      if parameters.is_empty() and (code == reset_code or code == sleep_in_code) {
+        PanelBus.write(sleep_out_code, []) returned :sent
+      }
+    }
+}
+
 spec fn reads_were_whole() -> Bool {
   every PanelBus.read(_, size) returned answer { answer is :answered(bytes) and bytes.size == size }
+}
+
+// Whether a readback that began with the runner in this state may read its next register.
+spec fn Runner.may_read(self) -> Bool {
+  @is_awake and delays_have_elapsed(@pacer.ready_at) and reads_were_whole()
 }
 
 spec fn all_went_well() -> Bool {
