@@ -91,16 +91,28 @@ test "revision B gets its gamma table" with PanelBus = rev_b_panel() {
 ```
 
 ## What's proved
-- A runner starts no write or read until the clock shows that the delay of each of its earlier ones has elapsed. That includes one that failed, and one from an earlier run.
+- A step holds just what you wrote: the code, all of the parameters, the exact delay, and every register.
+- A runner starts no write or read until the clock shows that the delay of each of its earlier ones has elapsed. That includes one that failed, and one from an earlier run. Since the clock rounds down, it also sleeps for the whole delay, or else waits a microsecond longer.
+- A run that succeeds has taken every step once and in order, with a chosen branch's steps before the rest, and has sent nothing else.
+- A readback's function is called once, after every register has been read in full, with their bytes joined in order.
 - Matching is exact in every bit of the mask, and a mask of all zeros matches everything.
-- Given an ID, the first variant that matches is the one picked, and none is picked only if none matches.
-- A read that returns too few bytes fails the run with that register's address and the bytes that came.
-- After a failed transfer or a read of the wrong length, the run sends nothing more, and doesn't succeed.
+- The function that `by_id` writes for its step picks the first variant that matches, with all of its steps, and picks none only if none matches. `by_id` fails just when a variant has a mask that isn't all zeros, and that mask or its value isn't as long as the ID.
+- A read that returns too few bytes fails the run with that register and the bytes that came.
+- After a failed transfer, a read of the wrong length or an unknown ID, the run sends nothing more, and doesn't succeed.
+- A run only stops for something that happened, and gives that as its reason. Its place is that of the first step that it didn't finish.
 - A run reads no register unless it has sent a sleep-out that no reset or sleep-in has undone.
+- Whether a run succeeds or stops, its log has each of its writes and reads, in order, and no others. Each has its outcome, and the time that the clock showed just before it started.
 
-These cover what the runner sends. They can't cover code of yours that uses the bus itself.
+### Where the proofs stop
+- A claim can't call a function that a step or a caller supplies. So three handovers, of one line each, are only tested: `run` passes on the list that your sequence function returns, `by_id` puts its function in the step, and `Readback.ask` passes the ID to a readback's function and takes its answer.
+- They cover what the runner sends, and not code of yours that uses the bus itself. They assume that your functions keep off the bus, and that neither they nor your driver read the monotonic clock during a run. If you add the package as above, the compiler only checks that a readback's function keeps off the bus. If you copy its files into your own package, it checks all of that.
+- They believe the clock and the timer, and your driver when it says that a transfer is over.
+- They don't say that a run ends, or that it never panics.
 
 ## What's only tested
-That a good run finishes and sends every step in order, that the registers' bytes are joined and passed to the choice, that an unknown ID stops the run, that a variant of the wrong length is refused, the place that a stop reports, and the log. The tests compare generated sequences with a plain model, and measure the gaps at a fake panel under deadlines and bus faults.
+Those handovers, that a good run finishes and waits no longer than it has to, that it waits out its last delay, the time of a `chose` entry, `RunLog.variants`, the wording of logs and stops, and the fake panel.
 
+The tests compare generated sequences with a plain model, and measure the gaps at a fake panel under deadlines, cancels and bus faults. They also try a clock that rounds, long tables and deeply nested readbacks. `stet test --scripts` runs a million commands on the real clock. It also checks that the compiler refuses a readback that uses the bus, a copy of a runner and an edit to its log. Nothing has been tried on real hardware.
+
+## What's checked at run time
 A negative delay or a register of size 0 is a caller's mistake, which is checked where the value is made, and panics.
