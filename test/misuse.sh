@@ -15,8 +15,9 @@ type Board {}
 
 Board is panel_init.PanelBus {
   fn write(self, _code: u8, _parameters: [u8]) -> panel_init.PanelBus.write {
+    started = Clock.monotonic()
     _ = Timer.sleep(1ms)
-    :sent
+    if Clock.monotonic() - started > 1h { :failed("the bus is stuck") } else { :sent }
   }
 
   fn read(self, _address: u8, _size: panel_init.RegisterSize) -> panel_init.PanelBus.read {
@@ -49,7 +50,8 @@ refused() {
 }
 
 # The program has to work without a misuse, or its refusals would show nothing. This also
-# checks that the runner's claims allow a driver that sleeps, which no test is held to.
+# checks that the runner's claims allow a driver that sleeps and times itself, which no test is
+# held to.
 run 'runner.run(() => [panel_init.readback([], _ => panel_init.Branch { name: "", steps: [] })])'
 
 refused "a readback that writes to the bus, with no delay or log entry" 'error: waits:' \
