@@ -21,6 +21,7 @@ Board is panel_init.PanelBus {
   }
 
   fn read(self, _address: u8, _size: panel_init.RegisterSize) -> panel_init.PanelBus.read {
+    _ = (Clock.monotonic(), Clock.monotonic_micros(), Clock.now(), Timer.sleep(1ms))
     :answered([0])
   }
 }
@@ -50,9 +51,15 @@ refused() {
 }
 
 # The program has to work without a misuse, or its refusals would show nothing. This also
-# checks that the runner's claims allow a driver that sleeps and times itself, which no test is
-# held to.
-run 'runner.run(() => [panel_init.readback([], _ => panel_init.Branch { name: "", steps: [] })])'
+# checks that the runner's claims leave the clock and the timer free for a driver, a sequence's
+# function and a readback's. No test could, since tests aren't held to claims.
+run 'runner.run(() => {
+      _ = (Clock.monotonic(), Clock.monotonic_micros(), Clock.now(), Timer.sleep(1ms))
+      [panel_init.readback([], _ => {
+        _ = (Clock.monotonic(), Clock.monotonic_micros(), Clock.now())
+        panel_init.Branch { name: "", steps: [] }
+      })]
+    })'
 
 refused "a readback that writes to the bus, with no delay or log entry" 'error: waits:' \
   'runner.run(() => [panel_init.readback([], _ => { _ = panel_init.PanelBus.write(0, []); none })])'
