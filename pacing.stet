@@ -4,6 +4,13 @@ pub type Delay = Duration where it >= 0s
 
 const clock_tick = 1us
 
+// The runner's claims name this, since naming `Clock.monotonic` would forbid it to a caller's code.
+pub fn read_clock() -> MonotonicTime {
+  claim last Clock.monotonic returned now and now == result
+
+  Clock.monotonic()
+}
+
 pub type Pacer { pub readonly ready_at: MonotonicTime }
 
 pub fn Pacer.new() -> Pacer { Pacer { ready_at: MonotonicTime.distant_past() } }
@@ -11,11 +18,11 @@ pub fn Pacer.new() -> Pacer { Pacer { ready_at: MonotonicTime.distant_past() } }
 // Waits until the panel is ready, and returns the time. Returns none if a cancel or a deadline
 // comes first. It goes by the clock, so a timer that wakes early can't shorten a delay.
 pub fn Pacer.wait(self) -> MonotonicTime? {
-  claim if result is some(now) { last Clock.monotonic returned now and now >= @ready_at }
+  claim if result is some(now) { last read_clock returned now and now >= @ready_at }
   claim (result is none) == was_interrupted()
 
   loop {
-    now = Clock.monotonic()
+    now = read_clock()
     if now >= @ready_at { return now }
     if Timer.sleep(@ready_at - now) is not :woke { return none }
   }
@@ -26,10 +33,10 @@ pub fn Pacer.wait(self) -> MonotonicTime? {
 pub fn Pacer.rest(edit self, delay: Delay) -> Bool {
   claim @ready_at >= old @ready_at
   claim @has_started(delay)
-  claim if result { last Clock.monotonic returned now and now >= @ready_at }
+  claim if result { last read_clock returned now and now >= @ready_at }
   claim result == not was_interrupted()
 
-  @ready_at = max(@ready_at, Clock.monotonic() + delay)
+  @ready_at = max(@ready_at, read_clock() + delay)
 
   // The clock rounds down to a tick, so `wait` alone could end a fraction of one too soon. A sleep
   // of the whole delay makes up for that. If it's cut short, an extra tick has to.
@@ -44,10 +51,10 @@ pub fn Pacer.rest(edit self, delay: Delay) -> Bool {
 // Whether `ready_at` is a whole delay past a reading of the clock, with its rounding made up for.
 // Giving the question about the sleep a name would have the compiler refuse a driver that sleeps.
 pub spec fn Pacer.has_started(self, delay: Duration) -> Bool {
-  any Clock.monotonic returned ended { @ready_at >= ended + delay }
+  any read_clock returned ended { @ready_at >= ended + delay }
     and (delay == 0s
       or Timer.sleep(delay) returned :woke
-      or any Clock.monotonic returned ended { @ready_at >= ended + delay + 1us })
+      or any read_clock returned ended { @ready_at >= ended + delay + 1us })
 }
 
 pub spec fn was_interrupted() -> Bool { Timer.sleep returned :timed_out | :canceled | :malformed }

@@ -5,7 +5,7 @@ pub module
 
 import runs
 import ./id_pattern
-import ./pacing { Pacer }
+import ./pacing { Pacer, read_clock }
 
 part bus, report, steps, variants, wording
 part rules/logging, rules/order, rules/stopping
@@ -23,7 +23,7 @@ pub unique type Runner {
 }
 
 pub fn Runner.new() -> Runner uses Clock {
-  Runner { pacer: Pacer.new(), log: RunLog { began: Clock.monotonic() } }
+  Runner { pacer: Pacer.new(), log: RunLog { began: read_clock() } }
 }
 
 // Builds a sequence and runs it. It takes a function because a readback step can't outlive the run.
@@ -66,9 +66,9 @@ pub fn Runner.run<E>(edit self, sequence: scope fn() -> List<Step> fails E) fail
   // The log has this run's transfers and no others, however the run ends. `send` and `read` claim
   // that each is added last and with its time, and no entry changes after that.
   claim @log.shows_every_transfer() and @log.keeps_every_entry()
-  claim Clock.monotonic.calls.first() is some(call) and call.result == @log.began
+  claim read_clock.calls.first() is some(call) and call.result == @log.began
 
-  @log = RunLog { began: Clock.monotonic() }
+  @log = RunLog { began: read_clock() }
   @is_awake = false
   var history: History = proof_only([])
   runs.keeping(() => @run_steps(sequence(), edit history))
@@ -162,7 +162,7 @@ fn Runner.choose_branch(edit self, readback: Readback, edit history: History) ->
   id = @read_id(readback.registers)
   choice = readback.ask(id, edit history) catch bad { fail :bad_variant(bad) }
   branch = take choice else fail :no_variant(id)
-  @log.add(Clock.monotonic(), :chose(branch.name))
+  @log.add(read_clock(), :chose(branch.name))
   branch
 }
 
@@ -205,7 +205,7 @@ fn Runner.send(edit self, command: Command) fails Reason {
   claim before PanelBus.write(code, parameters) {
     code == command.code
       and parameters == command.parameters
-      and last Clock.monotonic returned now
+      and last read_clock returned now
       and now >= (old self).pacer.ready_at
   }
 
@@ -237,7 +237,7 @@ fn Runner.read(edit self, register: Register) -> List<u8> fails Reason {
     address == register.address
       and size == register.size
       and (old self).is_awake
-      and last Clock.monotonic returned now
+      and last read_clock returned now
       and now >= (old self).pacer.ready_at
   }
 
@@ -294,7 +294,7 @@ spec fn is_past_every_delay(time: MonotonicTime) -> Bool {
 
 // Whether the clock was last seen past every delay, including one that ends at `owed`.
 spec fn delays_have_elapsed(owed: MonotonicTime) -> Bool {
-  last Clock.monotonic returned now and now >= owed and is_past_every_delay(now)
+  last read_clock returned now and now >= owed and is_past_every_delay(now)
 }
 
 spec fn sleep_out_stands() -> Bool {

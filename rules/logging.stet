@@ -59,7 +59,7 @@ spec fn start_time() -> MonotonicTime? {
   if Pacer.wait.calls.first() is some(call) and call.result is some(time) { time } else { none }
 }
 
-spec fn is_at_start_time() -> Bool { last Clock.monotonic returned now and start_time() == now }
+spec fn is_at_start_time() -> Bool { last read_clock returned now and start_time() == now }
 
 // Whether this log is `earlier` and then any `event`, at the time that its transfer started.
 spec fn RunLog.has_gained(self, earlier: RunLog, event: Event?) -> Bool {
