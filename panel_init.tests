@@ -92,6 +92,24 @@ test "a run waits for the delay that an interrupted one still owes, and starts a
   expect runner.log.entries == [Entry { at: 5ms, event: :wrote(pixel_format()) }]
 }
 
+test "a run waits for the delay that's still owed, even if it has nothing to send" {
+  var runner = Runner.new()
+  expect tasks.limit_waits(8ms, () => runner.send_all([display_on()])) fails Stopped { .. }
+  runner.send_all([])
+  expect Clock.monotonic() - PanelBus.transfers[0].ended >= 20ms
+}
+
+test "a sequence's function isn't called while a delay is owed, in case it uses the bus" {
+  var runner = Runner.new()
+  expect tasks.limit_waits(8ms, () => runner.send_all([display_on()])) fails Stopped { .. }
+  runner.run(() => {
+    expect PanelBus.write(0xb0, []) == :sent
+    [command(0xb1)]
+  })
+
+  expect PanelBus.gaps()[0] >= 20ms
+}
+
 test "an empty sequence sends nothing" {
   var runner = Runner.new()
   runner.send_all([])
