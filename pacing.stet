@@ -57,4 +57,9 @@ pub spec fn Pacer.has_started(self, delay: Duration) -> Bool {
       or any read_clock returned ended { @ready_at >= ended + delay + 1us })
 }
 
+// Whether the clock has been seen to reach `ready_at`, or else a wait was cut short.
+pub spec fn Pacer.is_waited_out(self) -> Bool {
+  was_interrupted() or any read_clock returned now { now >= @ready_at }
+}
+
 pub spec fn was_interrupted() -> Bool { Timer.sleep returned :timed_out | :canceled | :malformed }

@@ -37,6 +37,9 @@ pub fn Runner.run<E>(edit self, sequence: scope fn() -> List<Step> fails E) fail
   claim before PanelBus.read(_, _) { delays_have_elapsed((old self).pacer.ready_at) }
   claim @pacer.ready_at >= old @pacer.ready_at and is_past_every_delay(@pacer.ready_at)
 
+  // However the run ends, its caller can use the bus at once, unless a wait was interrupted.
+  claim @pacer.is_waited_out()
+
   // Nothing is sent after anything has gone wrong, and the run doesn't pass for a success.
   claim before PanelBus.write(_, _) { all_went_well() }
   claim before PanelBus.read(_, _) { all_went_well() }
