@@ -16,7 +16,7 @@
 
 ## Other rules
 - A read is a command too. It waits for the delay before it, and a register may have a delay of its own.
-- A run waits out its last delay before it returns or fails, even if that command failed. Only a cancel or a deadline ends it sooner, and then the same runner's next run waits for the rest, and one microsecond more to make up for the clock's rounding.
+- A run waits out its last delay before it returns or fails, even if that command failed. Only a cancel or a deadline ends it sooner, and then the same runner's next run waits for the rest, and one microsecond more to make up for the clock's rounding. It does that before it builds its sequence, even an empty one, and stops at step 1 if it's interrupted there.
 - A read that returns more bytes than asked stops the sequence too.
 - Bits of a variant's value that are outside its mask are ignored.
 - The codes 0x01, 0x10 and 0x11 only mean reset, sleep-in and sleep-out when they have no parameters.

@@ -93,6 +93,7 @@ test "revision B gets its gamma table" with PanelBus = rev_b_panel() {
 ## What's proved
 - A step holds just what you wrote: the code, all of the parameters, the exact delay, and every register.
 - A runner starts no write or read until the clock shows that the delay of each of its earlier ones has elapsed. That includes one that failed, and one from an earlier run. Since the clock rounds down, it also sleeps for the whole delay, or else waits a microsecond longer.
+- Unless a wait was interrupted, the clock shows that every delay has elapsed by the time that a run returns or fails, even one that an earlier run left.
 - A run that succeeds has taken every step once and in order, with a chosen branch's steps before the rest, and has sent nothing else.
 - A readback's function is called once, after every register has been read in full, with their bytes joined in order.
 - Matching is exact in every bit of the mask, and a mask of all zeros matches everything.
@@ -110,7 +111,7 @@ test "revision B gets its gamma table" with PanelBus = rev_b_panel() {
 - They don't say that a run ends, or that it never panics.
 
 ## What's only tested
-Those handovers, that a good run finishes and waits no longer than it has to, that it waits out its last delay, the time of a `chose` entry, `RunLog.variants`, the wording of logs and stops, and the fake panel.
+Those handovers, that a good run finishes and waits no longer than it has to, that it waits for an earlier run's delay before it calls your sequence function, the time of a `chose` entry, `RunLog.variants`, the wording of logs and stops, and the fake panel.
 
 The tests compare generated sequences with a plain model, and measure the gaps at a fake panel under deadlines, cancels and bus faults. They also try a clock that rounds, long tables and deeply nested readbacks. `stet test --scripts` runs a million commands on the real clock. It also checks that the compiler refuses a readback that uses the bus, a copy of a runner and an edit to its log. Nothing has been tried on real hardware.
 

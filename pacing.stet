@@ -62,4 +62,8 @@ pub spec fn Pacer.is_waited_out(self) -> Bool {
   was_interrupted() or any read_clock returned now { now >= @ready_at }
 }
 
+pub spec fn Pacer.leaves_no_new_delay(self, earlier: Pacer) -> Bool {
+  @ready_at == earlier.ready_at or @is_waited_out()
+}
+
 pub spec fn was_interrupted() -> Bool { Timer.sleep returned :timed_out | :canceled | :malformed }

@@ -58,13 +58,16 @@ pub fn Runner.run<E>(edit self, sequence: scope fn() -> List<Step> fails E) fail
   // A run only stops for something that happened, and says what that was.
   claim if fails Stopped { reason, .. } { @log.bears_out(reason, was_woken()) }
 
-  // `run_steps` does all the work, and claims the order of the steps and the place of a stop.
+  // `run_steps` takes all the steps, and claims their order and the place of a stop.
   claim never uses PanelBus except [Runner.run_steps]
   claim Runner.run_steps.calls.size <= 1
   claim if succeeds { Runner.run_steps returned _ }
   claim every Runner.run_steps failed stop {
     fails Stopped { place: stop.place, reason: stop.reason }
   }
+
+  // A run that stops before that hasn't finished its first step.
+  claim if fails Stopped { place, .. } { Runner.run_steps called or place == Place { step: 1 } }
 
   // The log has this run's transfers and no others, however the run ends. `send` and `read` claim
   // that each is added last and with its time, and no entry changes after that.
@@ -73,6 +76,10 @@ pub fn Runner.run<E>(edit self, sequence: scope fn() -> List<Step> fails E) fail
 
   @log = RunLog { began: read_clock() }
   @is_awake = false
+
+  // An interrupted run's delay is waited out here, since this run may never reach a transfer.
+  _ = @pacer.wait() else fail Stopped { place: Place { step: 1 }, reason: :interrupted }
+
   var history: History = proof_only([])
   runs.keeping(() => @run_steps(sequence(), edit history))
 }
@@ -99,6 +106,7 @@ fn Runner.run_steps(edit self, take steps: List<Step>, edit history: History) fa
   }
 
   claim @pacer.ready_at >= old @pacer.ready_at and is_past_every_delay(@pacer.ready_at)
+  claim @pacer.leaves_no_new_delay((old self).pacer)
   claim if succeeds { all_went_well() }
   claim if fails stop { names_any_short_read(stop.reason) }
   claim if fails stop { @log.bears_out(stop.reason, was_woken()) }
@@ -107,6 +115,7 @@ fn Runner.run_steps(edit self, take steps: List<Step>, edit history: History) fa
   var cursor = Cursor.new(steps)
   while cursor.next() is some(step) {
     invariant @pacer.ready_at >= old @pacer.ready_at and is_past_every_delay(@pacer.ready_at)
+    invariant @pacer.leaves_no_new_delay((old self).pacer)
 
     // The first step that goes wrong ends the loop.
     invariant all_went_well()
@@ -155,6 +164,7 @@ fn Runner.choose_branch(edit self, readback: Readback, edit history: History) ->
 
   claim before PanelBus.read(_, _) { (old self).may_read() }
   claim @pacer.ready_at >= old @pacer.ready_at and is_past_every_delay(@pacer.ready_at)
+  claim @pacer.leaves_no_new_delay((old self).pacer)
   claim if succeeds { reads_were_whole() }
   claim if fails reason {
     names_any_short_read(reason) and @log.bears_out(reason, @is_awake)
@@ -183,6 +193,7 @@ fn Runner.read_id(edit self, registers: [Register]) -> List<u8> fails Reason {
 
   claim before PanelBus.read(_, _) { (old self).may_read() }
   claim @pacer.ready_at >= old @pacer.ready_at and is_past_every_delay(@pacer.ready_at)
+  claim @pacer.leaves_no_new_delay((old self).pacer)
   claim if succeeds { reads_were_whole() }
   claim if fails reason {
     names_any_short_read(reason) and @log.bears_out(reason, @is_awake)
@@ -195,6 +206,7 @@ fn Runner.read_id(edit self, registers: [Register]) -> List<u8> fails Reason {
     invariant id == bytes_read() and PanelBus.read.calls.size == at
     invariant @log.actions() == done + reads[..at]
     invariant @pacer.ready_at >= old @pacer.ready_at and is_past_every_delay(@pacer.ready_at)
+    invariant @pacer.leaves_no_new_delay((old self).pacer)
     invariant reads_were_whole()
     invariant @log.has_only_gained_reads((old self).log)
 
@@ -214,6 +226,7 @@ fn Runner.send(edit self, command: Command) fails Reason {
 
   claim after PanelBus.write returned _ { @pacer.has_started(command.delay) }
   claim @pacer.ready_at >= old @pacer.ready_at
+  claim @pacer.leaves_no_new_delay((old self).pacer)
   claim PanelBus.write.calls.size <= 1
   claim if succeeds { PanelBus.write returned :sent }
 
@@ -246,6 +259,7 @@ fn Runner.read(edit self, register: Register) -> List<u8> fails Reason {
 
   claim after PanelBus.read returned _ { @pacer.has_started(register.delay) }
   claim @pacer.ready_at >= old @pacer.ready_at
+  claim @pacer.leaves_no_new_delay((old self).pacer)
   claim PanelBus.read.calls.size <= 1
   claim if succeeds {
     result.size == register.size and PanelBus.read returned :answered(result)
