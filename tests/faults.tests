@@ -148,3 +148,43 @@ test "a run that's already canceled sends nothing" {
   ) fails panel_init.Stopped { reason: :interrupted, .. }
   expect PanelBus.transfers.is_empty()
 }
+
+port BusyPin {
+  is_high() -> Bool
+}
+
+// Takes a millisecond to read, and stays high for the first thousand looks.
+shared type SlowPin { looks: Size = 0 }
+
+SlowPin is BusyPin {
+  fn is_high(edit self) -> Bool {
+    Timer.block_core(1ms)
+    @looks += 1
+    @looks <= 1000
+  }
+}
+
+fn polling() -> List<Step> {
+  look = panel_init.readback([], _ => {
+    if not BusyPin.is_high() { return panel_init.Branch { name: "ready", steps: [] } }
+    panel_init.Branch { name: "busy", steps: polling() }
+  })
+
+  [look]
+}
+
+test "a deadline stops readbacks that poll a pin, and never use the bus" with BusyPin = SlowPin {} {
+  sim.set_max_delay(0ms)
+  looks = each(0, 1, 50)
+  var runner = Runner.new()
+  expect tasks.limit_waits(looks * 1ms, () => runner.run(polling)) fails panel_init.Stopped {
+    reason: :interrupted,
+    ..,
+  }
+
+  expect BusyPin.looks == looks
+
+  // With no deadline, the same steps see the pin fall.
+  runner.run(polling)
+  expect runner.log.variants() == List<Text>.filled(1000 - looks, "busy") + ["ready"]
+}
