@@ -155,6 +155,10 @@ fn Runner.choose_branch(edit self, readback: Readback, edit history: History) ->
       and Readback.ask never called
   }
 
+  // A deadline or a cancel only arrives at a wait. Each command has one, and so must each readback,
+  // or nothing could stop one that keeps choosing itself.
+  claim before Readback.ask(_, _, _) { PanelBus.read called or Timer.sleep returned :woke }
+
   claim identical(history, if succeeds { old history + [result] } else { old history })
   claim if succeeds {
     Readback.ask returned _ and @log.actions() == done + reads + [:choose(result.name)]
