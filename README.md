@@ -96,6 +96,7 @@ test "revision B gets its gamma table" with PanelBus = rev_b_panel() {
 - Unless a wait was interrupted, the clock shows that every delay has elapsed by the time that a run returns or fails, even one that an earlier run left.
 - A run that succeeds has taken every step once and in order, with a chosen branch's steps before the rest, and has sent nothing else.
 - A readback's function is called once, after every register has been read in full, with their bytes joined in order.
+- Before each call of a readback's function, the run waits on the bus or the timer, which is where a deadline or a cancel can stop it.
 - Matching is exact in every bit of the mask, and a mask of all zeros matches everything.
 - The function that `by_id` writes for its step picks the first variant that matches, with all of its steps, and picks none only if none matches. `by_id` fails just when a variant has a mask that isn't all zeros, and that mask or its value isn't as long as the ID.
 - A read that returns too few bytes fails the run with that register and the bytes that came.

@@ -176,6 +176,7 @@ fn Runner.choose_branch(edit self, readback: Readback, edit history: History) ->
 
   claim @log.has_only_gained_reads((old self).log)
 
+  if readback.registers.is_empty() and Timer.sleep(0s) is not :woke { fail :interrupted }
   id = @read_id(readback.registers)
   choice = readback.ask(id, edit history) catch bad { fail :bad_variant(bad) }
   branch = take choice else fail :no_variant(id)
