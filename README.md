@@ -101,7 +101,7 @@ test "revision B gets its gamma table" with PanelBus = rev_b_panel() {
 - The function that `by_id` writes for its step picks the first variant that matches, with all of its steps, and picks none only if none matches. `by_id` fails just when a variant has a mask that isn't all zeros, and that mask or its value isn't as long as the ID.
 - A read that returns too few bytes fails the run with that register and the bytes that came.
 - After a failed transfer, a read of the wrong length or an unknown ID, the run sends nothing more, and doesn't succeed.
-- A run only stops for something that happened, and gives that as its reason. Its place is that of the first step that it didn't finish.
+- A run only stops for something that happened, and gives that as its reason. Its place is that of the first step that it didn't finish, and any command or register that the reason names is that step's.
 - A run reads no register unless it has sent a sleep-out that no reset or sleep-in has undone.
 - Whether a run succeeds or stops, its log has each of its writes and reads, in order, and no others. Each has its outcome, and the time that the clock showed just before it started.
 

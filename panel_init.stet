@@ -95,6 +95,11 @@ fn Runner.run_steps(edit self, take steps: List<Step>, edit history: History) fa
 
   claim if fails stop { progress(steps, history).stopped_at(stop.place, @log) }
 
+  // Its reason is about that step, so a command is never refused for what only a readback needs.
+  claim if fails stop {
+    progress(steps, history).left.first() is some(due) and stop.reason.is_about(due.step)
+  }
+
   // Here and in the helpers below, claims like these pass on what the ones on `run` need. Without
   // them its proof has to search the helpers' code, which is slow and can fail.
   claim before PanelBus.write(_, _) {
@@ -165,6 +170,7 @@ fn Runner.choose_branch(edit self, readback: Readback, edit history: History) ->
   }
 
   claim if fails { @log.is_partway(done, reads) }
+  claim if fails reason { reason.is_about(:readback(readback)) }
 
   claim before PanelBus.read(_, _) { (old self).may_read() }
   claim @pacer.ready_at >= old @pacer.ready_at and is_past_every_delay(@pacer.ready_at)
@@ -195,6 +201,7 @@ fn Runner.read_id(edit self, registers: [Register]) -> List<u8> fails Reason {
   }
 
   claim if fails { @log.is_partway(done, reads) }
+  claim if fails reason { reason.is_about_reading(registers) }
 
   claim before PanelBus.read(_, _) { (old self).may_read() }
   claim @pacer.ready_at >= old @pacer.ready_at and is_past_every_delay(@pacer.ready_at)
@@ -213,6 +220,7 @@ fn Runner.read_id(edit self, registers: [Register]) -> List<u8> fails Reason {
     invariant @pacer.ready_at >= old @pacer.ready_at and is_past_every_delay(@pacer.ready_at)
     invariant @pacer.leaves_no_new_delay((old self).pacer)
     invariant reads_were_whole()
+    invariant at == 0 or @is_awake
     invariant @log.has_only_gained_reads((old self).log)
 
     id.append(@read(register))
@@ -234,6 +242,7 @@ fn Runner.send(edit self, command: Command) fails Reason {
   claim @pacer.leaves_no_new_delay((old self).pacer)
   claim PanelBus.write.calls.size <= 1
   claim if succeeds { PanelBus.write returned :sent }
+  claim if fails reason { reason.is_about_writing(command) }
 
   claim before PanelBus.write(_, _) { is_at_start_time() }
   claim @log.has_gained((old self).log, write_event(command))
@@ -276,7 +285,7 @@ fn Runner.read(edit self, register: Register) -> List<u8> fails Reason {
     }
   }
 
-  claim if fails :asleep(named) { named == register }
+  claim if fails reason { reason.is_about_reading([register]) }
   claim before PanelBus.read(_, _) { is_at_start_time() }
   claim @log.has_gained((old self).log, read_event(register))
 

@@ -21,6 +21,29 @@ spec fn RunLog.bears_out(self, reason: Reason, is_awake: Bool) -> Bool {
   }
 }
 
+// Whether `reason` is about this step. `bears_out` alone would let any step be refused as `asleep`,
+// since every run starts that way.
+spec fn Reason.is_about(self, step: Step) -> Bool {
+  match step {
+    :send(command) => @is_about_writing(command)
+    :readback(readback) =>
+      @is_about_reading(readback.registers) or self is :no_variant(_) | :bad_variant(_)
+  }
+}
+
+spec fn Reason.is_about_writing(self, command: Command) -> Bool {
+  self is :interrupted or (self is :write_failed(named, _) and named == command)
+}
+
+spec fn Reason.is_about_reading(self, registers: [Register]) -> Bool {
+  match self {
+    :read_failed(named, _) | :short_read(named, _) | :long_read(named, _) => registers.has(named)
+    :asleep(named) => registers.first() == named
+    :interrupted => true
+    :write_failed(_, _) | :no_variant(_) | :bad_variant(_) => false
+  }
+}
+
 spec fn RunLog.ends_with(self, event: Event) -> Bool {
   @entries.last() is some(entry) and entry.event == event
 }
