@@ -95,8 +95,8 @@ test "revision B gets its gamma table" with PanelBus = rev_b_panel() {
 - A runner starts no write or read until the clock shows that the delay of each of its earlier ones has elapsed. That includes one that failed, and one from an earlier run. Since the clock rounds down, it also sleeps for the whole delay, or else waits a microsecond longer.
 - Unless a wait was interrupted, the clock shows that every delay has elapsed by the time that a run returns or fails, even one that an earlier run left.
 - A run that succeeds has taken every step once and in order, with a chosen branch's steps before the rest, and has sent nothing else.
-- A readback's function is called once, after every register has been read in full, with their bytes joined in order.
-- Before each call of a readback's function, the run waits on the bus or the timer, which is where a deadline or a cancel can stop it.
+- A readback's choice is made after every register has been read in full, from their bytes joined in order.
+- Before each choice, the run waits on the bus or the timer, which is where a deadline or a cancel can stop it.
 - Matching is exact in every bit of the mask, and a mask of all zeros matches everything.
 - The function that `by_id` writes for its step picks the first variant that matches, with all of its steps, and picks none only if none matches. `by_id` fails just when a variant has a mask that isn't all zeros, and that mask or its value isn't as long as the ID.
 - A read that returns too few bytes fails the run with that register and the bytes that came.
@@ -106,7 +106,7 @@ test "revision B gets its gamma table" with PanelBus = rev_b_panel() {
 - Whether a run succeeds or stops, its log has each of its writes and reads, in order, and no others. Each has its outcome, and the time that the clock showed just before it started.
 
 ### Where the proofs stop
-- A claim can't call a function that a step or a caller supplies. So three handovers, of one line each, are only tested: `run` passes on the list that your sequence function returns, `by_id` puts its function in the step, and `Readback.ask` passes the ID to a readback's function and takes its answer.
+- A claim can't call a function that a step or a caller supplies. So three handovers, of one line each, are only tested: `run` passes on the list that your sequence function returns, `by_id` puts its function in the step, and `Readback.ask` passes the ID to a readback's function and takes its answer. For the same reason, it's only tested that each of those functions is called just once.
 - They cover what the runner sends, and not code of yours that uses the bus itself. They assume that your functions keep off the bus. If you add the package as above, the compiler only checks that of a readback's function. If you copy its files into your own package, it checks your sequence function too.
 - They believe the clock and the timer, and your driver when it says that a transfer is over.
 - They don't say that a run ends, or that it never panics.

@@ -81,6 +81,18 @@ test "a readback may ask another port, once the run reaches it" {
   expect runner.log.variants() == ["strap {is_high}"]
 }
 
+test "a sequence's function and a readback's are each called once" {
+  Straps.is_high.answer_next(false)
+  Straps.is_high.answer_next(true)
+  var runner = Runner.new()
+  runner.run(() => {
+    _ = Straps.is_high(1)
+    [sleep_out(120ms), readback([maker()], _ => Branch { name: "{Straps.is_high(2)}", steps: [] })]
+  })
+
+  expect Straps.is_high.calls.map(call => call.args.pin) == [1, 2]
+}
+
 fn choosing(name: Str, take steps: List<Step>) -> Step { readback([], _ => Branch { name, steps }) }
 
 test "a stop's place leads through the variants that it's inside" {
