@@ -117,4 +117,4 @@ Those handovers, that a good run finishes and waits no longer than it has to, th
 The tests compare generated sequences with a plain model, and measure the gaps at a fake panel under deadlines, cancels and bus faults. They also try a clock that rounds, long tables and deeply nested readbacks. `stet test --scripts` runs a million commands on the real clock. It also checks that the compiler refuses a readback that uses the bus, a copy of a runner and an edit to its log. Nothing has been tried on real hardware.
 
 ## What's checked at run time
-A negative delay or a register of size 0 is a caller's mistake, which is checked where the value is made, and panics.
+A negative delay or a register of size 0 is a caller's mistake, which is checked where the value is made, and panics. So does `by_id`, if its registers' sizes add up to more than an Int holds.

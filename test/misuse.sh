@@ -75,3 +75,7 @@ refused "a negative delay" 'not a valid Delay' \
 
 refused "a register of no bytes" 'not a valid RegisterSize' \
   '_ = panel_init.Register { name: "ID", address: 4, size: Env.args().size }'
+
+refused "an ID too long to count, whose size mustn't wrap to one that a mask fits" 'Overflow' \
+  'huge = panel_init.Register { name: "ID", address: 4, size: (1 << 56) - min(Env.args().size, 1) }
+    runner.run(() => [panel_init.by_id(List.filled(256, huge), [])])'
