@@ -4,6 +4,7 @@
 - **What does a mask of the wrong length mean?** The spec says that matching is exact, and that a mask of all zeros matches everything. We take an all-zero mask of any length to match any ID. Any other mask, and its value, must be as long as the ID, or the sequence is refused as it's built. Otherwise a typo would send a board to the catch-all variant, unnoticed.
 - **What if no variant matches?** The bring-up stops and reports the ID. A sequence that wants a default lists a variant with an all-zero mask last.
 - **Is reading before sleep-out an error?** We take it to be one, since a sleeping panel's answer could choose the wrong variant. The sleep-out has to be in the same run, since the runner can't see a power cycle between runs.
+- **May the function that builds a sequence use the bus?** Nothing stops it, and what it sends gets no delay or log entry, like anything else that a caller sends itself. Making it `nonblocking` would have the compiler refuse that, but would also refuse one that loads its tables from a file.
 
 ## Rules that must always hold
 1. No command is sent before the delay of the command before it has elapsed.

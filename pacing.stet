@@ -62,6 +62,7 @@ pub spec fn Pacer.is_waited_out(self) -> Bool {
   was_interrupted() or any read_clock returned now { now >= @ready_at }
 }
 
+// Whether any delay that has been started since `earlier` is waited out.
 pub spec fn Pacer.leaves_no_new_delay(self, earlier: Pacer) -> Bool {
   @ready_at == earlier.ready_at or @is_waited_out()
 }
