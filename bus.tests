@@ -32,3 +32,34 @@ test "the fake panel records each transfer and the gaps between them, even if on
   expect PanelBus.requests() == [:write(0x3a, [0x55]), :read(0x04, 2), :write(0x29, [])]
   expect PanelBus.gaps() == [7ms, 0s]
 }
+
+test "the fake panel gives a register's answers in turn, and repeats the last" {
+  PanelBus.awake_from = Clock.monotonic()
+  PanelBus.answers[0x0a] = [[1], [], [3, 4]]
+  expect PanelBus.read(0x0a, 1) == :answered([1])
+  expect PanelBus.read(0x04, 2) == :answered([0x38, 0x21])
+  expect PanelBus.read(0x0a, 1) == :answered([])
+  expect PanelBus.read(0x0a, 1) == :answered([3])
+  expect PanelBus.read(0x0a, 2) == :answered([3, 4])
+}
+
+test "the fake panel's answers take the place of a register's contents, unless there are none" {
+  PanelBus.awake_from = Clock.monotonic()
+  PanelBus.answers[0x04] = []
+  expect PanelBus.read(0x04, 1) == :answered([0x38])
+  PanelBus.answers[0x04] = [[1]]
+  expect PanelBus.read(0x04, 1) == :answered([1])
+}
+
+test "every read uses up one of the fake panel's answers, and a reset doesn't rewind them" {
+  PanelBus.answers[0x0a] = [[1], [2], [3], [4], [5]]
+  PanelBus.wake_time = 0s
+  PanelBus.failing_transfer = 2
+  expect PanelBus.read(0x0a, 1) == :answered([0])
+  expect PanelBus.write(sleep_out_code, []) == :sent
+  expect PanelBus.read(0x0a, 1) == :failed("no acknowledgment")
+  expect PanelBus.read(0x0a, 1) == :answered([3])
+  expect PanelBus.write(reset_code, []) == :sent
+  expect PanelBus.write(sleep_out_code, []) == :sent
+  expect PanelBus.read(0x0a, 1) == :answered([4])
+}

@@ -5,10 +5,14 @@ pub type Request = write(u8, List<u8>) | read(u8, RegisterSize)
 // One use of the bus, as the panel saw it.
 pub data Transfer { request: Request, started: MonotonicTime, ended: MonotonicTime }
 
-// Answers reads from `registers`, and records every transfer with its time. It starts asleep.
+// Answers reads from `registers` or `answers`, and records every transfer with its time. It starts
+// asleep.
 pub data FakePanel {
   // What each address holds. A read of more bytes than that comes back short.
   registers: Map<u8, List<u8>> = Map(),
+  // What an address holds at each read in turn, in place of its entry in `registers`. Every read
+  // uses one up, except that the last repeats.
+  answers: Map<u8, List<List<u8>>> = Map(),
   // How long the panel needs after sleep-out. Until then, every byte reads as 0.
   wake_time: Duration = 0s,
   // How long each transfer takes.
@@ -35,9 +39,10 @@ pub FakePanel is PanelBus {
 
   fn read(edit self, address: u8, size: RegisterSize) -> PanelBus.read {
     is_awake = @awake_from is some(time) and time <= Clock.monotonic()
+    answer = @next_answer(address)
     if not @record(:read(address, size)) { return :canceled }
     if @has_just_failed() { return :failed("no acknowledgment") }
-    contents = @registers.get(address) else return :answered([])
+    contents = answer else return :answered([])
     :answered(contents.first_items(size).map(byte => if is_awake { byte } else { 0 }))
   }
 }
@@ -49,6 +54,14 @@ pub fn FakePanel.gaps(self) -> List<Duration> {
   var gaps = List<Duration>()
   for i in 1..@transfers.size { gaps.push(@transfers[i].started - @transfers[i - 1].ended) }
   gaps
+}
+
+fn FakePanel.next_answer(edit self, address: u8) -> List<u8>? {
+  if edit @answers.get(address) is some(answers) and not answers.is_empty() {
+    return if answers.size == 1 { answers[0] } else { answers.remove(0) }
+  }
+
+  @registers.get(address)
 }
 
 // Spends the time of one transfer and records it. Returns false if a cancel or a deadline cut it
