@@ -28,6 +28,12 @@ pub fn Pacer.wait(self) -> MonotonicTime? {
   }
 }
 
+// Waits until `extra` after the panel is ready. Returns false if that was interrupted, and then
+// none of `extra` is owed.
+pub fn Pacer.linger(self, extra: Duration) -> Bool {
+  (Pacer { ready_at: @ready_at + extra }).wait() is not none
+}
+
 // Starts the delay of a command that has just ended, and waits it out. Returns false if that was
 // interrupted, and then `wait` owes the rest.
 pub fn Pacer.rest(edit self, delay: Delay) -> Bool {

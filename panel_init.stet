@@ -7,7 +7,7 @@ import runs
 import ./id_pattern
 import ./pacing { Pacer, read_clock }
 
-part bus, report, steps, variants, wording
+part bus, report, steps, variants, waits, wording
 part rules/logging, rules/order, rules/stopping
 
 pub type Delay = pacing.Delay
@@ -140,6 +140,7 @@ fn Runner.run_steps(edit self, take steps: List<Step>, edit history: History) fa
           history = proof_only(history + [none])
         }
         :readback(readback) => cursor.enter(@choose_branch(readback, edit history))
+        :wait(wait) => @take_wait(wait)
       }
     } catch reason {
       fail Stopped { place: cursor.place(), reason }
@@ -184,7 +185,13 @@ fn Runner.choose_branch(edit self, readback: Readback, edit history: History) ->
 
   if readback.registers.is_empty() and Timer.sleep(0s) is not :woke { fail :interrupted }
   id = @read_id(readback.registers)
-  choice = readback.ask(id, edit history) catch bad { fail :bad_variant(bad) }
+  choice = readback.ask(id, edit history) catch problem {
+    match problem {
+      BadVariant(bad) => fail :bad_variant(bad)
+      BadWait(bad) => fail :bad_wait(bad)
+    }
+  }
+
   branch = take choice else fail :no_variant(id)
   @log.add(read_clock(), :chose(branch.name))
   branch
@@ -227,6 +234,25 @@ fn Runner.read_id(edit self, registers: [Register]) -> List<u8> fails Reason {
   }
 
   id
+}
+
+fn Runner.take_wait(edit self, wait: Wait) fails Reason {
+  answer = @poll(wait)
+  if wait.accepts(answer) { return }
+  fail :not_ready(NotReady { register: wait.register, answer, mask: wait.mask, value: wait.value })
+}
+
+// Reads the wait's register until an answer matches or the wait runs out, and returns the last one.
+fn Runner.poll(edit self, wait: Wait) -> List<u8> fails Reason {
+  first = @log.entries.size
+  loop {
+    answer = @read(wait.register)
+    elapsed = @log.entries[@log.entries.size - 1].at - @log.entries[first].at
+    if wait.accepts(answer) or elapsed >= wait.limit { return answer }
+
+    // The read has waited out the register's delay, which counts toward the interval.
+    if not @pacer.linger(wait.interval - wait.register.delay) { fail :interrupted }
+  }
 }
 
 fn Runner.send(edit self, command: Command) fails Reason {

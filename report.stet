@@ -38,5 +38,10 @@ pub type Reason =
   | long_read(Register, List<u8>)
   | asleep(Register)  // No sleep-out came before this read, or a reset or sleep-in undid it.
   | no_variant(List<u8>)
-  | bad_variant(BadVariant)  // A readback's own function built one.
-  | interrupted              // The task was canceled, or reached its deadline.
+  | not_ready(NotReady)
+  | bad_variant(BadVariant)  // A readback's own function built one, here and below.
+  | bad_wait(BadWait)
+  | interrupted  // The task was canceled, or reached its deadline.
+
+// A wait ran out. `answer` is what its last read returned.
+pub data NotReady { register: Register, answer: List<u8>, mask: List<u8>, value: List<u8> }

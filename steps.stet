@@ -2,14 +2,14 @@
 
 part of panel_init
 
-pub type Step = send(Command) | readback(Readback)
+pub type Step = send(Command) | readback(Readback) | wait(Wait)
 
 // `choose` is given the registers' bytes, joined in order, and returns none if it doesn't know the
 // panel. It may use ports, as it would to read a strap pin. It's `nonblocking` so that it can't use
 // the bus, where its commands would get neither a delay nor a log entry.
 pub data Readback {
   registers: List<Register>,
-  choose: later nonblocking fn([u8]) -> Branch? fails BadVariant,
+  choose: later nonblocking fn([u8]) -> Branch? fails BadVariant | BadWait,
 }
 
 // The steps that a readback chose. They run before the steps that follow that readback.
@@ -49,7 +49,7 @@ spec fn Step.sends(self, code: u8, parameters: [u8], delay: Duration) -> Bool {
 
 pub fn readback(
   registers: [Register],
-  take choose: later nonblocking fn([u8]) -> Branch? fails BadVariant,
+  take choose: later nonblocking fn([u8]) -> Branch? fails BadVariant | BadWait,
 ) -> Step {
   claim result is :readback(made) and made.registers == registers and identical(made.choose, choose)
 
@@ -57,7 +57,7 @@ pub fn readback(
 }
 
 // A claim can't name a call of `choose`, so the runner's claims name this instead.
-fn Readback.ask(self, id: [u8], edit history: History) -> Branch? fails BadVariant {
+fn Readback.ask(self, id: [u8], edit history: History) -> Branch? fails BadVariant | BadWait {
   claim identical(
     history,
     if succeeds and result is not none { old history + [result] } else { old history },

@@ -58,7 +58,10 @@ Reason is Shown {
         "{register} returned {bytes.size.with_noun("byte", "bytes")} instead of {register.size}"
       :asleep(register) => "can't read {register} until a sleep-out has woken the panel"
       :no_variant(id) => "no variant matches the ID {in_hex(id)}"
+      :not_ready(NotReady { register, answer, mask, value }) =>
+        "{register} is {in_hex(answer)}, wanted {in_hex(value)} under mask {in_hex(mask)}"
       :bad_variant(bad) => "{bad}"
+      :bad_wait(bad) => "{bad}"
       :interrupted => "the run was canceled or ran out of time"
     }
   }
@@ -67,6 +70,13 @@ Reason is Shown {
 BadVariant is Shown {
   fn text(self) -> Text {
     "variant {@name} needs a mask and a value of {@id_size.with_noun("byte", "bytes")} each"
+  }
+}
+
+BadWait is Shown {
+  fn text(self) -> Text {
+    size = @register.size.with_noun("byte", "bytes")
+    "a wait on {@register} needs a mask and a value of {size} each"
   }
 }
 

@@ -35,5 +35,6 @@ test worded {
   :asleep(maker())                                   => "can't read maker (0xda) until a sleep-out has woken the panel"
   :no_variant([0x38, 0x0a])                          => "no variant matches the ID [38 0a]"
   :bad_variant(BadVariant { name: "B", id_size: 3 }) => "variant B needs a mask and a value of 3 bytes each"
+  :bad_wait(BadWait { register: revision() })        => "a wait on revision (0x04) needs a mask and a value of 2 bytes each"
   :interrupted                                       => "the run was canceled or ran out of time"
 }

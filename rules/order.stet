@@ -18,6 +18,7 @@ spec fn transfers_of(step: Step) -> [Action] {
   match step {
     :send(command) => [:write(command)]
     :readback(readback) => readback.registers.map(register => Action.read(register))
+    :wait(wait) => [:read(wait.register)]
   }
 }
 

@@ -14,7 +14,10 @@ spec fn RunLog.bears_out(self, reason: Reason, is_awake: Bool) -> Bool {
     :long_read(register, bytes) => @ends_with(:read(register, bytes)) and bytes.size > register.size
     :asleep(_) => not is_awake
     :no_variant(id) => last Readback.ask(_, asked, _) returned _ and asked == id
-    :bad_variant(bad) => Readback.ask failed bad
+    :not_ready(NotReady { register, answer, mask, value }) =>
+      @ends_with(:read(register, answer)) and not id_pattern.matches(answer, mask, value)
+    :bad_variant(bad) => Readback.ask failed BadVariant(bad)
+    :bad_wait(bad) => Readback.ask failed BadWait(bad)
     :interrupted => pacing.was_interrupted()
       or PanelBus.write returned :timed_out | :canceled
       or PanelBus.read returned :timed_out | :canceled
@@ -26,8 +29,9 @@ spec fn RunLog.bears_out(self, reason: Reason, is_awake: Bool) -> Bool {
 spec fn Reason.is_about(self, step: Step) -> Bool {
   match step {
     :send(command) => @is_about_writing(command)
-    :readback(readback) =>
-      @is_about_reading(readback.registers) or self is :no_variant(_) | :bad_variant(_)
+    :readback(readback) => @is_about_reading(readback.registers)
+      or self is :no_variant(_) | :bad_variant(_) | :bad_wait(_)
+    :wait(wait) => @is_about_reading([wait.register]) or @is_about_running_out(wait)
   }
 }
 
@@ -40,8 +44,15 @@ spec fn Reason.is_about_reading(self, registers: [Register]) -> Bool {
     :read_failed(named, _) | :short_read(named, _) | :long_read(named, _) => registers.has(named)
     :asleep(named) => registers.first() == named
     :interrupted => true
-    :write_failed(_, _) | :no_variant(_) | :bad_variant(_) => false
+    :write_failed(_, _) | :no_variant(_) | :not_ready(_) | :bad_variant(_) | :bad_wait(_) => false
   }
+}
+
+spec fn Reason.is_about_running_out(self, wait: Wait) -> Bool {
+  self is :not_ready(NotReady { register, mask, value, .. })
+    and register == wait.register
+    and mask == wait.mask
+    and value == wait.value
 }
 
 spec fn RunLog.ends_with(self, event: Event) -> Bool {
