@@ -140,7 +140,7 @@ fn Runner.run_steps(edit self, take steps: List<Step>, edit history: History) fa
           history = proof_only(history + [none])
         }
         :readback(readback) => cursor.enter(@choose_branch(readback, edit history))
-        :wait(wait) => @take_wait(wait)
+        :wait(wait) => if not @try_wait(wait, cursor.current.recoveries) { cursor.recover(wait) }
       }
     } catch reason {
       fail Stopped { place: cursor.place(), reason }
@@ -236,10 +236,24 @@ fn Runner.read_id(edit self, registers: [Register]) -> List<u8> fails Reason {
   id
 }
 
-fn Runner.take_wait(edit self, wait: Wait) fails Reason {
+// Tries a wait that has had this many recoveries. Returns true if it matched, and false if its next
+// recovery is to start.
+fn Runner.try_wait(edit self, wait: Wait, recoveries: Retries) -> Bool fails Reason {
   answer = @poll(wait)
-  if wait.accepts(answer) { return }
-  fail :not_ready(NotReady { register: wait.register, answer, mask: wait.mask, value: wait.value })
+  if wait.accepts(answer) { return true }
+  if recoveries >= wait.retries {
+    fail :not_ready(NotReady {
+      register: wait.register,
+      answer,
+      mask: wait.mask,
+      value: wait.value,
+    })
+  }
+
+  // A deadline or a cancel that came during the last read may not have been noticed yet.
+  if Timer.sleep(0s) is not :woke { fail :interrupted }
+  @log.add(read_clock(), :recovery(recoveries + 1, wait.retries))
+  false
 }
 
 // Reads the wait's register until an answer matches or the wait runs out, and returns the last one.

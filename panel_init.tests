@@ -19,6 +19,8 @@ fn revision() -> Register {
   Register { name: "revision", address: 0x04, size: 2, delay: 3ms }
 }
 
+fn choosing(name: Str, take steps: List<Step>) -> Step { readback([], _ => Branch { name, steps }) }
+
 fn Runner.send_all(edit self, commands: [Command]) { @run(() => commands.map(Step.send)) }
 
 test "commands are sent in order, and logged with their times" {

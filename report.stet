@@ -14,6 +14,7 @@ pub type Event =
   | read(Register, List<u8>)  // These are the bytes that arrived, however many that was.
   | read_failed(Register)
   | chose(Text)
+  | recovery(Int, Retries)  // Which recovery this is, from 1, and how many its wait may have.
 
 // Returns the names of the variants that were chosen, in order.
 pub fn RunLog.variants(self) -> List<Text> {
@@ -26,8 +27,9 @@ fn RunLog.add(edit self, time: MonotonicTime, take event: Event) {
 
 pub data Stopped { place: Place, reason: Reason }
 
-// `within` lists the readbacks that led to the step, outermost first. Steps are numbered from 1, in
-// the sequence and again in each variant.
+// `within` lists the readbacks and the recovering waits that led to the step, outermost first. For
+// a wait, `variant` is a name such as "recovery 1". Steps are numbered from 1, in the sequence and
+// again in each variant or recovery.
 pub data Place { within: List<Choice> = [], step: Size }
 pub data Choice { step: Size, variant: Text }
 
@@ -43,5 +45,5 @@ pub type Reason =
   | bad_wait(BadWait)
   | interrupted  // The task was canceled, or reached its deadline.
 
-// A wait ran out. `answer` is what its last read returned.
+// A wait ran out with no retry left. `answer` is what its last read returned.
 pub data NotReady { register: Register, answer: List<u8>, mask: List<u8>, value: List<u8> }

@@ -68,12 +68,19 @@ fn Readback.ask(self, id: [u8], edit history: History) -> Branch? fails BadVaria
   choice
 }
 
-// Hands out a sequence's steps in order. It keeps a list of the branches that it's inside, so that
-// their depth isn't limited by the call stack.
+// Hands out a sequence's steps in order. It keeps a list of the branches and recoveries that it's
+// inside, so that their depth isn't limited by the call stack.
 type Cursor { current: Level, outer: List<(Level, Text)> = [] }
 
 // The steps that are left in one list, last first, and how many have been handed out.
-type Level { left: List<Step>, taken: Size = 0 }
+type Level {
+  left: List<Step>,
+  taken: Size = 0,
+  // How many recoveries the step that was handed out last has started.
+  recoveries: Retries = 0,
+  // That step, while it's recovering. It's handed out again before `left`, under the same number.
+  recovering: Wait? = none,
+}
 
 fn Level.new(take steps: List<Step>) -> Level {
   var left = take steps
@@ -95,14 +102,16 @@ fn Cursor.next(edit self) -> Step? {
     identical(step, was_left[0].step) and @is_at(was_left[0]) and identical(@left(), was_left[1..])
   }
 
-  while @current.left.is_empty() {
+  while @current.left.is_empty() and @current.recovering is none {
     invariant identical(@left(), was_left)
 
     (level, _) = try @outer.pop()
     @current = level
   }
 
+  if @current.recovering.take() is some(wait) { return :wait(wait) }
   @current.taken += 1
+  @current.recoveries = 0
   @current.left.pop()
 }
 
@@ -114,6 +123,14 @@ fn Cursor.enter(edit self, take branch: Branch) {
   Branch { name, steps } = take branch
   level = replace(edit @current, Level.new(steps))
   @outer.push((level, name))
+}
+
+// Enters the recovery of the wait that was handed out last, and has that wait follow it.
+fn Cursor.recover(edit self, take wait: Wait) {
+  @current.recoveries += 1
+  branch = Branch { name: recovery_name(@current.recoveries), steps: wait.recovery }
+  @current.recovering = wait
+  @enter(branch)
 }
 
 // Returns the place of the step that was handed out last.

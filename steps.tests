@@ -93,8 +93,6 @@ test "a sequence's function and a readback's are each called once" {
   expect Straps.is_high.calls.map(call => call.args.pin) == [1, 2]
 }
 
-fn choosing(name: Str, take steps: List<Step>) -> Step { readback([], _ => Branch { name, steps }) }
-
 test "a stop's place leads through the variants that it's inside" {
   (failing, place) = each<(Size, Place)>(
     (0, Place { step: 1 }),

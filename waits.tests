@@ -12,10 +12,16 @@ data Setup {
   value: List<u8> = [0x80],
   interval: Interval = 10ms,
   limit: TimeLimit = 50ms,
+  recovery: List<Command> = [],
+  retries: Retries = 0,
 }
 
-fn Setup.wait(self) -> Step {
-  wait_until(@register, @mask, @value, @interval, @limit) catch _ { panic("each mask fits") }
+fn Setup.wait(self) -> Step { @wait_with(@recovery.map(Step.send)) }
+
+fn Setup.wait_with(self, take recovery: List<Step>) -> Step {
+  wait_until(@register, @mask, @value, @interval, @limit, recovery, @retries) catch _ {
+    panic("each mask fits")
+  }
 }
 
 fn Setup.steps(self) -> List<Step> { [sleep_out(120ms), @wait(), command(0x29)] }
@@ -26,8 +32,10 @@ fn answering(bytes: [u8]) -> FakePanel {
   FakePanel { answers: Map.of_pairs([(0x0a, bytes.map(byte => List.filled(1, byte)))]) }
 }
 
-fn Runner.outcome(edit self, setup: Setup) -> Text {
-  @run(() => setup.steps()) catch problem { return "{problem}" }
+fn Runner.outcome(edit self, setup: Setup) -> Text { @outcome_of(() => setup.steps()) }
+
+fn Runner.outcome_of(edit self, sequence: scope fn() -> List<Step>) -> Text {
+  @run(sequence) catch problem { return "{problem}" }
   "up"
 }
 
@@ -40,6 +48,13 @@ fn Runner.times_of(self, request: Request) -> List<Int> {
 
 fn Runner.read_times(self) -> List<Int> { @times_of(:read(0x0a, 1)) }
 fn Runner.write_times(self, code: u8) -> List<Int> { @times_of(:write(code, [])) }
+
+fn restart() -> List<Command> { [soft_reset(), Command { code: 0x11, delay: 120ms }] }
+fn recovering() -> Setup { Setup { limit: 10ms, recovery: restart(), retries: 2 } }
+
+fn Runner.recoveries(self) -> List<Text> {
+  events(self).filter(event => event is :recovery(_, _)).map(event => "{event}")
+}
 
 const never_ready: Str = "stopped at step 2: status (0x0a) is [08], wanted [80] under mask [80]"
 
@@ -150,7 +165,7 @@ test "the limit goes by when the reads start, and not by when they end" {
 test "a deadline between reads stops the run, which only owes the register's delay" {
   // An interrupted delay gains a tick of the clock, which a test's timer rounds up.
   (delay, next_at) = each<(Delay, Int)>((0s, 0), (4ms, 0), (7ms, 3))
-  setup = Setup { register: Register { ..status(), delay } }
+  setup = Setup { register: Register { ..status(), delay }, recovery: restart(), retries: 2 }
   var runner = Runner.new()
   expect tasks.limit_waits(135ms, () => runner.run(() => setup.steps())) fails stop_at(
     2,
@@ -165,4 +180,153 @@ test "a wait needs an awake panel" with PanelBus = answering([0x80]) {
   var runner = Runner.new()
   expect runner.run(() => [(Setup {}).wait()]) fails stop_at(1, :asleep(status()))
   expect PanelBus.transfers.is_empty()
+}
+
+test "a wait that runs out recovers, and starts again"
+    with PanelBus = answering([0x00, 0x00, 0x9c]) {
+  var runner = Runner.new()
+  expect runner.outcome(recovering()) == "up"
+  expect "{runner.log}".lines() == [
+    "    0.000 ms  write 0x11",
+    "  120.000 ms  read status (0x0a) [00]",
+    "  130.000 ms  read status (0x0a) [00]",
+    "  130.000 ms  recovery 1 of 2",
+    "  130.000 ms  write 0x01",
+    "  135.000 ms  write 0x11",
+    "  255.000 ms  read status (0x0a) [9c]",
+    "  255.000 ms  write 0x29",
+  ]
+  expect runner.log.variants().is_empty()
+}
+
+test "each try has the whole limit, and the last one stops the run at the wait's own step" {
+  var runner = Runner.new()
+  expect runner.outcome(recovering()) == never_ready
+  expect runner.read_times() == [120, 130, 255, 265, 390, 400]
+  expect runner.write_times(0x01) == [130, 265] and runner.write_times(0x29).is_empty()
+  expect runner.recoveries() == ["recovery 1 of 2", "recovery 2 of 2"]
+}
+
+test "a wait has no retries unless it's given some" {
+  var runner = Runner.new()
+  expect runner.run(() => [
+    sleep_out(120ms),
+    wait_until(status(), [0x80], [0x80], 10ms, 0s, recovery: [reset(5ms)]),
+  ]) fails Stopped { reason: :not_ready(_), .. }
+  expect runner.log.entries.size == 2
+}
+
+test "a recovery waits for the register's delay, and not for the interval" {
+  register = Register { ..status(), delay: 4ms }
+  var runner = Runner.new()
+  expect runner.outcome(Setup { register, limit: 10ms, retries: 1 }) == never_ready
+  expect runner.read_times() == [120, 130, 134, 144]
+  expect runner.log.entries[3] == Entry { at: 134ms, event: :recovery(1, 1) }
+  expect Clock.monotonic() - runner.log.began == 148ms
+}
+
+test "a stop in a recovery ends the run, and its place only names that recovery" {
+  (failing, recovery) = each<(Size, Int)>((4, 1), (8, 2))
+  PanelBus.failing_transfer = failing
+  var runner = Runner.new()
+  expect runner.outcome(recovering())
+    == "stopped at step 2 > recovery {recovery} > step 2: couldn't write 0x11: no acknowledgment"
+  expect PanelBus.transfers.size == failing + 1
+}
+
+test "a recovery that leaves the panel asleep stops the run at the wait" {
+  var runner = Runner.new()
+  expect runner.outcome(Setup { ..recovering(), recovery: [soft_reset()] })
+    == "stopped at step 2: can't read status (0x0a) until a sleep-out has woken the panel"
+  expect runner.read_times() == [120, 130] and runner.write_times(0x01) == [130]
+}
+
+test "a wait that runs out in a recovery ends the whole run" {
+  var runner = Runner.new()
+  expect runner.outcome_of(() => [
+    sleep_out(120ms),
+    recovering().wait_with([(Setup { limit: 0s }).wait()]),
+  ])
+    == "stopped at step 2 > recovery 1 > step 1: status (0x0a) is [08], wanted [80] under mask [80]"
+  expect runner.read_times() == [120, 130, 130]
+}
+
+test "a wait has all of its retries each time that it's reached"
+    with PanelBus = answering([0, 0, 0x80, 0, 0, 0x80, 0x80, 0, 0x80]) {
+  var runner = Runner.new()
+  runner.run(() => {
+    inner = (Setup { limit: 0s, retries: 1 }).wait()
+    [sleep_out(120ms), (Setup { limit: 0s, retries: 2 }).wait_with([inner]), inner]
+  })
+
+  expect runner.recoveries() == [
+    "recovery 1 of 2", "recovery 1 of 1", "recovery 2 of 2", "recovery 1 of 1", "recovery 1 of 1",
+  ]
+}
+
+test "a variant that's chosen in a recovery is listed, and later steps keep their numbers"
+    with PanelBus = answering([0, 0, 0x80]) {
+  (failing, place) = each<(Size, Str)>(
+    (4, "step 2 > outer > step 1 > recovery 2 > step 1 > inner > step 1"),
+    (6, "step 2 > outer > step 2"),
+    (7, "step 3"),
+  )
+  PanelBus.failing_transfer = failing
+  var runner = Runner.new()
+  outcome = runner.outcome_of(() => {
+    wait = (Setup { limit: 0s, retries: 2 }).wait_with([choosing("inner", [command(0xb0)])])
+    [sleep_out(120ms), choosing("outer", [wait, command(0xb1)]), command(0xb2)]
+  })
+
+  expect outcome.starts_with("stopped at {place}: couldn't write")
+  expect runner.log.variants() == ["outer", "inner", "inner"]
+}
+
+test "a short answer stops the run, and starts no recovery" {
+  PanelBus.answers[0x0a] = [[0x00, 0x00], [0x80]]
+  register = Register { ..status(), size: 2 }
+  var runner = Runner.new()
+  expect runner.outcome(Setup { ..recovering(), register, mask: [0x80, 0], value: [0x80, 0] })
+    == "stopped at step 2: status (0x0a) returned 1 byte instead of 2"
+  expect PanelBus.transfers.size == 3 and runner.recoveries().is_empty()
+}
+
+test "a read with no good answer starts no recovery, even at the limit" {
+  (answer, reason) = each<(PanelBus.read, Reason)>(
+    (:answered([]), :short_read(status(), [])),
+    (:answered([0x80, 0x80]), :long_read(status(), [0x80, 0x80])),
+    (:failed("parity"), :read_failed(status(), "parity")),
+    (:malformed, :read_failed(status(), "the driver's answer was malformed")),
+    (:timed_out, :interrupted),
+    (:canceled, :interrupted),
+  )
+  PanelBus.read.answer_next(answer)
+  setup = Setup { ..recovering(), mask: each<List<u8>>([0x80], []), limit: 0s }
+  var runner = Runner.new()
+  expect runner.run(() => setup.steps()) fails stop_at(2, reason)
+  expect runner.log.entries.size == 2
+}
+
+// Holds the processor through each read, so a deadline can't cut one short.
+type BlockingBoard {}
+
+BlockingBoard is PanelBus {
+  fn write(self, _code: u8, _parameters: [u8]) -> PanelBus.write { :sent }
+
+  fn read(self, _address: u8, _size: RegisterSize) -> PanelBus.read {
+    Timer.block_core(10ms)
+    :answered([0x08])
+  }
+}
+
+test "a deadline that passes during the last read starts no recovery"
+    with PanelBus = BlockingBoard {} {
+  sim.set_max_delay(0ms)
+  setup = Setup { ..recovering(), limit: 0s }
+  var runner = Runner.new()
+  expect tasks.limit_waits(125ms, () => runner.run(() => setup.steps())) fails stop_at(
+    2,
+    :interrupted,
+  )
+  expect events(runner)[1..] == [:read(status(), [0x08])]
 }

@@ -21,6 +21,7 @@ Event is Shown {
       :read(register, bytes) => "read {register} {in_hex(bytes)}"
       :read_failed(register) => "read {register} failed"
       :chose(name) => "chose {name}"
+      :recovery(number, retries) => "recovery {number} of {retries}"
     }
   }
 }

@@ -12,7 +12,7 @@ spec fn numbered(steps: [Step], within: [(Int, Text)], taken: Int) -> [Due] {
 }
 
 // What a step does, whether or not it goes well.
-spec type Action = write(Command) | read(Register) | choose(Text)
+spec type Action = write(Command) | read(Register) | choose(Text) | recover(Int, Int)
 
 spec fn transfers_of(step: Step) -> [Action] {
   match step {
@@ -27,6 +27,7 @@ spec fn RunLog.actions(self) -> [Action] {
     :wrote(command) | :write_failed(command) => Action.write(command)
     :read(register, _) | :read_failed(register) => Action.read(register)
     :chose(name) => Action.choose(name)
+    :recovery(number, retries) => Action.recover(number, retries)
   })
 }
 

@@ -48,7 +48,7 @@ fn expect_a_true_log(runner: Runner, first: Size) {
     request: Request = match entry.event {
       :wrote(sent) | :write_failed(sent) => :write(sent.code, sent.parameters)
       :read(register, _) | :read_failed(register) => :read(register.address, register.size)
-      :chose(_) => return none
+      :chose(_) | :recovery(_, _) => return none
     }
 
     (request, runner.log.began + entry.at)

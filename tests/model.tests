@@ -141,7 +141,7 @@ fn logged(runner: Runner) -> List<(Request, MonotonicTime)> {
     request: Request = match entry.event {
       :wrote(command) | :write_failed(command) => :write(command.code, command.parameters)
       :read(register, _) | :read_failed(register) => :read(register.address, register.size)
-      :chose(_) => return none
+      :chose(_) | :recovery(_, _) => return none
     }
 
     (request, runner.log.began + entry.at)
