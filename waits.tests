@@ -330,3 +330,50 @@ test "a deadline that passes during the last read starts no recovery"
   )
   expect events(runner)[1..] == [:read(status(), [0x08])]
 }
+
+test "a long wait reads at every interval, up to its limit" {
+  var runner = Runner.new()
+  expect runner.outcome(Setup { interval: 1ms, limit: 100s }) == never_ready
+  expect runner.read_times() == List.filled_by(100_001, i => 120 + i)
+}
+
+// Only moves for a sleep. A test's own clock also moves after 8,192 transfers that take no time.
+type SteadyTime { origin: MonotonicTime, slept: Duration = 0s }
+
+SteadyTime is Clock {
+  fn monotonic(self) -> MonotonicTime { @origin + @slept }
+  fn monotonic_micros(self) -> Int { @slept.micros() }
+  forward now
+}
+
+SteadyTime is Timer {
+  fn sleep(edit self, time: Duration) -> Timer.sleep {
+    @slept += time
+    :woke
+  }
+
+  forward block_core
+}
+
+test "a wait uses every one of many retries" {
+  var runner = Runner.new(), time = SteadyTime { origin: Clock.monotonic() }
+  with Clock, Timer = edit time {
+    expect runner.outcome(Setup { limit: 0s, retries: 10_000 }) == never_ready
+  }
+
+  reads = runner.log.entries.filter(entry => entry.event is :read(_, _))
+  expect reads.map(entry => entry.at) == List.filled(10_001, 120ms)
+  expect PanelBus.read.calls.size == 10_001
+  expect runner.recoveries() == List.filled_by(10_000, i => "recovery {i + 1} of 10000")
+}
+
+test "the largest limit and number of retries don't overflow"
+    with PanelBus = answering([0, 0, 0x80]) {
+  setup = each(
+    Setup { limit: Duration.from_ms(Int.max_value()) },
+    Setup { limit: 0s, retries: Int.max_value() },
+  )
+  var runner = Runner.new()
+  expect runner.outcome(setup) == "up"
+  expect runner.read_times().size == 3
+}

@@ -76,6 +76,17 @@ refused "a negative delay" 'not a valid Delay' \
 refused "a register of no bytes" 'not a valid RegisterSize' \
   '_ = panel_init.Register { name: "ID", address: 4, size: Env.args().size }'
 
+# Prints a line that builds a wait with this interval, limit and number of retries.
+wait_with() {
+  echo "less = Env.args().size - 1
+    status = panel_init.Register { name: \"status\", address: 10 }
+    _ = panel_init.wait_until(status, [1], [1], $1, $2, [], $3)"
+}
+
+refused "an interval of zero" 'not a valid Interval' "$(wait_with '(less + 1) * 1ms' 0s 0)"
+refused "a negative limit" 'not a valid TimeLimit' "$(wait_with 1ms 'less * 1ms' 0)"
+refused "a negative number of retries" 'not a valid Retries' "$(wait_with 1ms 0s less)"
+
 refused "an ID too long to count, whose size mustn't wrap to one that a mask fits" 'Overflow' \
   'huge = panel_init.Register { name: "ID", address: 4, size: (1 << 56) - min(Env.args().size, 1) }
     runner.run(() => [panel_init.by_id(List.filled(256, huge), [])])'

@@ -149,6 +149,65 @@ test "a run that's already canceled sends nothing" {
   expect PanelBus.transfers.is_empty()
 }
 
+// The panel never says that it's ready, so a whole run has three tries and two recoveries.
+fn stuck_sequence() -> List<Step> {
+  status = Register { name: "status", address: 0x04, size: 2, delay: 15ms }
+  restart: List<Step> = [panel_init.reset(10ms), panel_init.sleep_out(120ms)]
+  [
+    panel_init.sleep_out(120ms),
+    panel_init.wait_until(status, [0x80, 0], [0x80, 0], 20ms, 20ms, restart, retries: 2),
+    command(0x29, delay: 20ms),
+  ]
+}
+
+fn expect_a_clean_finish_after_waits(edit runner: Runner) {
+  expect not PanelBus.requests().has(:write(0x29, []))
+  expect_a_clean_finish(edit runner)
+}
+
+type StuckMillis = Int where 0 <= it <= 550
+
+test "no delay is shortened, wherever a deadline ends a wait or a recovery" (
+  deadlines: List<StuckMillis>,
+) {
+  sim.set_max_delay(0ms)
+  var runner = Runner.new()
+  for deadline in deadlines {
+    first = PanelBus.transfers.size
+    expect tasks.limit_waits(
+      deadline * 1ms,
+      () => runner.run(stuck_sequence),
+    ) fails panel_init.Stopped { .. }
+    expect_a_true_log(runner, first)
+  }
+
+  expect_a_clean_finish_after_waits(edit runner)
+}
+
+test "no delay is shortened, whichever transfer of a wait or a recovery failed" {
+  failing = each(0..11)
+  sim.set_max_delay(0ms)
+  PanelBus.failing_transfer = failing
+  var runner = Runner.new()
+  expect runner.run(stuck_sequence) fails panel_init.Stopped {
+    reason: :write_failed(_, _) | :read_failed(_, _),
+    ..,
+  }
+
+  expect PanelBus.transfers.size == failing + 1
+  expect_a_clean_finish_after_waits(edit runner)
+}
+
+test "a stuck panel is never taken for ready when the bus loses and delays transfers" {
+  var runner = Runner.new()
+  simulate(() => {
+    expect tasks.limit_waits(1s, () => runner.run(stuck_sequence)) fails panel_init.Stopped { .. }
+    expect runner.log.entries.count(entry => entry.event is :recovery(_, _)) <= 2
+  })
+
+  expect_a_clean_finish_after_waits(edit runner)
+}
+
 port BusyPin {
   is_high() -> Bool
 }

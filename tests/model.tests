@@ -19,16 +19,40 @@ table Code | byte: u8 | parameters: Str {
   display  | 0x29     | ""
 }
 
-type Item = send(Code, Millis) | look(Millis, List<Option>)
+type Item = send(Code, Millis) | look(Millis, List<Option>) | wait(Watch)
 data Option { mask: (Bits, Bits), value: (Bits, Bits), items: List<Item> }
 
-// The ID is two registers of one byte each. An ID byte that's none comes back short.
-data Board { first: Bits, second: Bits?, transfer_time: Millis, failing_transfer: u8? }
+type Brief = Int where 0 <= it <= 12
+type Few = Int where 0 <= it <= 2
+
+// A wait on the status register. Its interval is a millisecond more than `pause`.
+data Watch {
+  delay: Brief,
+  mask: Bits,
+  value: Bits,
+  pause: Brief,
+  limit: Brief,
+  recovery: List<Item>,
+  retries: Few,
+}
+
+// The ID is two registers of one byte each. An ID byte that's none comes back short. The status
+// register gives `statuses` in turn, and then `last_status` for good.
+data Board {
+  first: Bits,
+  second: Bits?,
+  transfer_time: Millis,
+  failing_transfer: u8?,
+  statuses: List<Bits>,
+  last_status: Bits,
+}
 
 fn fake_of(board: Board) -> FakePanel {
   second: List<u8> = if board.second is some(byte) { [byte] } else { [] }
+  statuses = (board.statuses + [board.last_status]).map(byte => List<u8>.filled(1, byte))
   FakePanel {
     registers: Map.of_pairs([(0xda, [board.first]), (0xdb, second)]),
+    answers: Map.of_pairs([(0x0a, statuses)]),
     transfer_time: board.transfer_time * 1ms,
     failing_transfer: board.failing_transfer.map(position => Size(position)),
   }
@@ -56,10 +80,21 @@ fn steps_of(items: [Item]) -> List<Step> {
 
       panel_init.by_id(registers, variants) catch _ { panic("each mask has two bytes") }
     }
+    :wait(watch) => panel_init.wait_until(
+      Register { name: "status", address: 0x0a, delay: watch.delay * 1ms },
+      [watch.mask],
+      [watch.value],
+      (watch.pause + 1) * 1ms,
+      watch.limit * 1ms,
+      steps_of(watch.recovery),
+      watch.retries,
+    ) catch _ {
+      panic("each mask has one byte")
+    }
   })
 }
 
-type Cause = bus | short | asleep | unknown
+type Cause = bus | short | asleep | unknown | not_ready(List<u8>)
 data Halt { place: Place, cause: Cause }
 
 data Model {
@@ -68,6 +103,7 @@ data Model {
   requests: List<Request> = [],
   delays: List<Duration> = [],
   chosen: List<Text> = [],
+  recoveries: List<Text> = [],
 }
 
 fn Model.transfer(edit self, request: Request, delay: Millis) {
@@ -93,6 +129,23 @@ fn Model.look(edit self, delay: Millis, options: [Option]) -> Size {
   fail Cause.unknown
 }
 
+// Returns none if the status matched, and its last value if the wait ran out.
+fn Model.watch(edit self, watch: Watch) -> Bits? {
+  if not @is_awake { fail Cause.asleep }
+  gap = max(watch.pause + 1, watch.delay)
+  var started = 0
+  loop {
+    status = @board.statuses.get(@requests.count(request => request == :read(0x0a, 1)))
+      else @board.last_status
+    is_ready = agrees(status, watch.mask, watch.value)
+    @transfer(:read(0x0a, 1), watch.delay)
+    if is_ready { return none }
+    if started >= watch.limit { return status }
+    @delays[@delays.size - 1] = gap * 1ms
+    started += @board.transfer_time + gap
+  }
+}
+
 fn Model.follow(edit self, items: [Item], within: [Choice]) fails Halt {
   for index, item in items {
     place = Place { within, step: index + 1 }
@@ -110,6 +163,16 @@ fn Model.follow(edit self, items: [Item], within: [Choice]) fails Halt {
         @chosen.push("{picked}")
         @follow(options[picked].items, within + [Choice { step: index + 1, variant: "{picked}" }])
       }
+      :wait(watch) => for attempt in 1..=watch.retries + 1 {
+        outcome = @watch(watch) catch cause { fail Halt { place, cause } }
+        status = outcome else break
+        if attempt > watch.retries { fail Halt { place, cause: :not_ready([status]) } }
+        @recoveries.push("recovery {attempt} of {watch.retries}")
+        @follow(
+          watch.recovery,
+          within + [Choice { step: index + 1, variant: "recovery {attempt}" }],
+        )
+      }
     }
   }
 }
@@ -126,6 +189,7 @@ fn real_outcome(edit runner: Runner, items: [Item]) -> Halt? {
       :short_read(register, _) if register.name == "second" => :short
       :asleep(_) => :asleep
       :no_variant(_) => :unknown
+      :not_ready(last) => :not_ready(last.answer)
       else => panic("the model has no such stop as {stop}")
     }
 
@@ -159,6 +223,10 @@ test "a run does what the model says, and waits no longer than it has to" (
   expect outcome == model.outcome(items)
   expect panel.requests() == model.requests
   expect runner.log.variants() == model.chosen
+  expect runner.log.entries
+      .filter(entry => entry.event is :recovery(_, _))
+      .map(entry => "{entry.event}")
+    == model.recoveries
   expect logged(runner) == panel.transfers.map(transfer => (transfer.request, transfer.started))
   if panel.transfers.last() is some(last) {
     expect panel.gaps() + [Clock.monotonic() - last.ended] == model.delays
