@@ -2,7 +2,8 @@
 
 part of panel_init
 
-pub type Step = send(Command) | readback(Readback) | wait(Wait)
+// A wait is boxed because it would make every step of a long table three times as large.
+pub type Step = send(Command) | readback(Readback) | wait(Box<Wait>)
 
 // `choose` is given the registers' bytes, joined in order, and returns none if it doesn't know the
 // panel. It may use ports, as it would to read a strap pin. It's `nonblocking` so that it can't use
@@ -79,7 +80,7 @@ type Level {
   // How many recoveries the step that was handed out last has started.
   recoveries: Retries = 0,
   // That step, while it's recovering. It's handed out again before `left`, under the same number.
-  recovering: Wait? = none,
+  recovering: Box<Wait>? = none,
 }
 
 fn Level.new(take steps: List<Step>) -> Level {
@@ -126,7 +127,7 @@ fn Cursor.enter(edit self, take branch: Branch) {
 }
 
 // Enters the recovery of the wait that was handed out last, and has that wait follow it.
-fn Cursor.recover(edit self, take wait: Wait) {
+fn Cursor.recover(edit self, take wait: Box<Wait>) {
   @current.recoveries += 1
   branch = Branch { name: recovery_name(@current.recoveries), steps: wait.recovery }
   @current.recovering = wait

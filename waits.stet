@@ -33,7 +33,7 @@ pub fn wait_until(
   retries: Retries = 0,
 ) -> Step fails BadWait {
   if not id_pattern.fits(register.size, mask, value) { fail BadWait { register } }
-  :wait(Wait { register, mask, value, interval, limit, recovery, retries })
+  :wait(Box.of(Wait { register, mask, value, interval, limit, recovery, retries }))
 }
 
 fn Wait.accepts(self, answer: [u8]) -> Bool { id_pattern.matches(answer, @mask, @value) }
