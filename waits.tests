@@ -357,13 +357,15 @@ SteadyTime is Timer {
 
 test "a wait uses every one of many retries" {
   var runner = Runner.new(), time = SteadyTime { origin: Clock.monotonic() }
-  with Clock, Timer = edit time {
+  var panel = answering([0x08])
+  with Clock, Timer = edit time, PanelBus = edit panel {
     expect runner.outcome(Setup { limit: 0s, retries: 10_000 }) == never_ready
   }
 
   reads = runner.log.entries.filter(entry => entry.event is :read(_, _))
   expect reads.map(entry => entry.at) == List.filled(10_001, 120ms)
-  expect PanelBus.read.calls.size == 10_001
+  expect panel.transfers[1..].map(transfer => transfer.started - time.origin)
+    == List.filled(10_001, 120ms)
   expect runner.recoveries() == List.filled_by(10_000, i => "recovery {i + 1} of 10000")
 }
 
