@@ -31,6 +31,9 @@ pub fn Pacer.wait(self) -> MonotonicTime? {
 // Waits until `extra` after the panel is ready. Returns false if that was interrupted, and then
 // none of `extra` is owed.
 pub fn Pacer.linger(self, extra: Duration) -> Bool {
+  claim if result { last read_clock returned now and now >= @ready_at + extra }
+  claim result == not was_interrupted()
+
   (Pacer { ready_at: @ready_at + extra }).wait() is not none
 }
 

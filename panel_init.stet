@@ -8,7 +8,7 @@ import ./id_pattern
 import ./pacing { Pacer, read_clock }
 
 part bus, report, steps, variants, waits, wording
-part rules/logging, rules/order, rules/stopping
+part rules/logging, rules/order, rules/stopping, rules/waiting
 
 pub type Delay = pacing.Delay
 
@@ -100,6 +100,14 @@ fn Runner.run_steps(edit self, take steps: List<Step>, edit history: History) fa
     progress(steps, history).left.first() is some(due) and stop.reason.is_about(due.step)
   }
 
+  // It only gives up on a wait that has run out, and has no retry left.
+  claim if fails stop {
+    so_far = progress(steps, history)
+    if stop.reason is :not_ready(_) {
+      so_far.left.first() is some(due) and due.gives_up_in(@log.since(so_far.done.size))
+    }
+  }
+
   // Here and in the helpers below, claims like these pass on what the ones on `run` need. Without
   // them its proof has to search the helpers' code, which is slow and can fail.
   claim before PanelBus.write(_, _) {
@@ -137,10 +145,12 @@ fn Runner.run_steps(edit self, take steps: List<Step>, edit history: History) fa
       match step {
         :send(command) => {
           @send(command)
-          history = proof_only(history + [none])
+          history = proof_only(history + [:sent])
         }
         :readback(readback) => cursor.enter(@choose_branch(readback, edit history))
-        :wait(wait) => if not @try_wait(wait, cursor.current.recoveries) { cursor.recover(wait) }
+        :wait(wait) => if not @try_wait(wait, cursor.current.recoveries, edit history) {
+          cursor.recover(wait)
+        }
       }
     } catch reason {
       fail Stopped { place: cursor.place(), reason }
@@ -151,7 +161,7 @@ fn Runner.run_steps(edit self, take steps: List<Step>, edit history: History) fa
 fn Runner.choose_branch(edit self, readback: Readback, edit history: History) -> Branch
     fails Reason {
   spec done = (old self).log.actions()
-  spec reads = transfers_of(:readback(readback))
+  spec reads = readback.reads()
 
   // The choice is made once, from the bytes of all the registers, joined in order.
   claim before Readback.ask(_, id, _) {
@@ -165,7 +175,7 @@ fn Runner.choose_branch(edit self, readback: Readback, edit history: History) ->
   // or nothing could stop one that keeps choosing itself.
   claim before Readback.ask(_, _, _) { PanelBus.read called or Timer.sleep returned :woke }
 
-  claim identical(history, if succeeds { old history + [result] } else { old history })
+  claim identical(history, if succeeds { old history + [:chose(result)] } else { old history })
   claim if succeeds {
     Readback.ask returned _ and @log.actions() == done + reads + [:choose(result.name)]
   }
@@ -238,28 +248,104 @@ fn Runner.read_id(edit self, registers: [Register]) -> List<u8> fails Reason {
 
 // Tries a wait that has had this many recoveries. Returns true if it matched, and false if its next
 // recovery is to start.
-fn Runner.try_wait(edit self, wait: Wait, recoveries: Retries) -> Bool fails Reason {
+fn Runner.try_wait(edit self, wait: Wait, recoveries: Retries, edit history: History) -> Bool
+    fails Reason {
+  spec done = (old self).log.actions()
+
+  // The sequence only goes on if the last read matched.
+  claim if succeeds and result {
+    wait.is_met_by(@log.since(done.size))
+      and @log.is_partway_through(done, wait)
+      and identical(history, old history + [:tried(@log.since(done.size))])
+  }
+
+  // A recovery only starts if the wait ran out, and a retry is left.
+  claim if succeeds and not result {
+    added = @log.since(done.size)
+    reads = added[..max(added.size - 1, 0)]
+    wait.runs_out_in(reads)
+      and recoveries < wait.retries
+      and @log.actions() == done + wait.reads(reads.size) + [:recover(recoveries + 1, wait.retries)]
+      and identical(history, old history + [:tried(reads)])
+  }
+
+  claim if fails {
+    @log.is_partway_through(done, wait) and identical(history, old history)
+  }
+
+  claim if fails reason {
+    (reason.is_about_reading([wait.register]) or reason.is_about_running_out(wait))
+      and if reason is :not_ready(_) {
+        wait.runs_out_in(@log.since(done.size)) and recoveries >= wait.retries
+      }
+  }
+
+  claim before PanelBus.read(_, _) { (old self).may_read() }
+  claim @pacer.ready_at >= old @pacer.ready_at and is_past_every_delay(@pacer.ready_at)
+  claim @pacer.leaves_no_new_delay((old self).pacer)
+  claim if succeeds { reads_were_whole() }
+  claim if fails reason {
+    names_any_short_read(reason) and @log.bears_out(reason, @is_awake)
+  }
+
+  claim @log.has_only_gained_reads((old self).log)
+
   answer = @poll(wait)
-  if wait.accepts(answer) { return true }
+  if wait.accepts(answer) {
+    history = proof_only(history + [:tried(@log.since(done.size))])
+    return true
+  }
+
   if recoveries >= wait.retries {
     fail :not_ready(NotReady {
       register: wait.register,
       answer,
       mask: wait.mask,
-      value: wait.value,
+      value: wait.wanted,
     })
   }
 
   // A deadline or a cancel that came during the last read may not have been noticed yet.
   if Timer.sleep(0s) is not :woke { fail :interrupted }
+  history = proof_only(history + [:tried(@log.since(done.size))])
   @log.add(read_clock(), :recovery(recoveries + 1, wait.retries))
   false
 }
 
 // Reads the wait's register until an answer matches or the wait runs out, and returns the last one.
 fn Runner.poll(edit self, wait: Wait) -> List<u8> fails Reason {
+  spec done = (old self).log.actions()
+
+  // It ends at the first read that matches or runs out, and no sooner.
+  claim wait.goes_on_through(@log.since(done.size), @log.entries.size - done.size - 1)
+  claim if succeeds {
+    reads = @log.since(done.size)
+    (wait.is_met_by(reads) or wait.runs_out_in(reads))
+      and @log.ends_with(:read(wait.register, result))
+  }
+
+  claim @log.is_partway_through(done, wait)
+  claim if fails reason { reason.is_about_reading([wait.register]) }
+
+  claim before PanelBus.read(_, _) { (old self).may_read() }
+  claim @pacer.ready_at >= old @pacer.ready_at and is_past_every_delay(@pacer.ready_at)
+  claim @pacer.leaves_no_new_delay((old self).pacer)
+  claim if succeeds { reads_were_whole() }
+  claim if fails reason {
+    names_any_short_read(reason) and @log.bears_out(reason, @is_awake)
+  }
+
+  claim @log.has_only_gained_reads((old self).log)
+
   first = @log.entries.size
   loop {
+    invariant wait.goes_on_through(@log.since(first), @log.entries.size - first)
+    invariant @log.is_partway_through(done, wait)
+    invariant @pacer.ready_at >= old @pacer.ready_at and is_past_every_delay(@pacer.ready_at)
+    invariant @pacer.leaves_no_new_delay((old self).pacer)
+    invariant reads_were_whole()
+    invariant @log.has_only_gained_reads((old self).log)
+
     answer = @read(wait.register)
     elapsed = @log.entries[@log.entries.size - 1].at - @log.entries[first].at
     if wait.accepts(answer) or elapsed >= wait.limit { return answer }
@@ -390,6 +476,7 @@ spec fn all_went_well() -> Bool {
   reads_were_whole()
     and Runner.send never failed
     and Runner.choose_branch never failed
+    and Runner.try_wait never failed
     and every PanelBus.write returned answer { answer is :sent }
 }
 

@@ -61,11 +61,11 @@ pub fn readback(
 fn Readback.ask(self, id: [u8], edit history: History) -> Branch? fails BadVariant | BadWait {
   claim identical(
     history,
-    if succeeds and result is not none { old history + [result] } else { old history },
+    if succeeds and result is some(branch) { old history + [:chose(branch)] } else { old history },
   )
 
   choice = @choose(id)
-  history = proof_only(if choice is none { history } else { history + [choice] })
+  history = proof_only(if choice is some(branch) { history + [:chose(branch)] } else { history })
   choice
 }
 
@@ -99,6 +99,7 @@ fn Cursor.next(edit self) -> Step? {
   spec was_left = (old self).left()
 
   claim (result is none) == was_left.is_empty()
+  claim @current.recovering is none
   claim if result is some(step) {
     identical(step, was_left[0].step) and @is_at(was_left[0]) and identical(@left(), was_left[1..])
   }
@@ -128,6 +129,20 @@ fn Cursor.enter(edit self, take branch: Branch) {
 
 // Enters the recovery of the wait that was handed out last, and has that wait follow it.
 fn Cursor.recover(edit self, take wait: Box<Wait>) {
+  proved require @current.recovering is none and @current.recoveries < wait.retries
+
+  spec number = old @current.recoveries + 1
+  spec again = Due {
+    within: path_through(old @outer),
+    number: old @current.taken,
+    step: :wait(old wait),
+    recoveries: number,
+  }
+
+  spec within = again.within + [(again.number, recovery_name(number))]
+
+  claim identical(@left(), numbered(wait.recovery, within, 0) + [again] + (old self).left())
+
   @current.recoveries += 1
   branch = Branch { name: recovery_name(@current.recoveries), steps: wait.recovery }
   @current.recovering = wait

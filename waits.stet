@@ -10,7 +10,7 @@ pub type Retries = Int where it >= 0
 pub type Wait {
   pub readonly register: Register,
   pub readonly mask: List<u8>,
-  pub readonly value: List<u8>,
+  pub readonly wanted: List<u8>,  // This isn't called `value`, since a Box has one of its own.
   pub readonly interval: Interval,
   pub readonly limit: TimeLimit,
   pub readonly recovery: List<Step>,
@@ -32,11 +32,25 @@ pub fn wait_until(
   take recovery: List<Step> = [],
   retries: Retries = 0,
 ) -> Step fails BadWait {
+  claim fails
+    == (mask.any(bits => bits != 0) and (mask.size != register.size or value.size != register.size))
+  claim if fails bad { bad.register == register }
+  claim if succeeds {
+    result is :wait(made)
+      and made.register == register
+      and made.mask == mask
+      and made.wanted == value
+      and made.interval == interval
+      and made.limit == limit
+      and identical(made.recovery, recovery)
+      and made.retries == retries
+  }
+
   if not id_pattern.fits(register.size, mask, value) { fail BadWait { register } }
-  :wait(Box.of(Wait { register, mask, value, interval, limit, recovery, retries }))
+  :wait(Box.of(Wait { register, mask, wanted: value, interval, limit, recovery, retries }))
 }
 
-fn Wait.accepts(self, answer: [u8]) -> Bool { id_pattern.matches(answer, @mask, @value) }
+fn Wait.accepts(self, answer: [u8]) -> Bool { id_pattern.matches(answer, @mask, @wanted) }
 
 // What a place calls one of a wait's recoveries.
 fn recovery_name(number: Int) -> Text { "recovery {number}" }

@@ -2,9 +2,9 @@
 
 part of panel_init
 
-// A step that's still to be taken. `within` has the number and the variant of each readback that
-// led to it.
-spec data Due { within: List<(Int, Text)>, number: Int, step: Step }
+// A step that's still to be taken. `within` has the number and the name of each readback's branch
+// or wait's recovery that led to it. `recoveries` is how many a wait has had since it was reached.
+spec data Due { within: List<(Int, Text)>, number: Int, step: Step, recoveries: Int = 0 }
 
 // `taken` is how many steps of the same list came before these.
 spec fn numbered(steps: [Step], within: [(Int, Text)], taken: Int) -> [Due] {
@@ -14,13 +14,7 @@ spec fn numbered(steps: [Step], within: [(Int, Text)], taken: Int) -> [Due] {
 // What a step does, whether or not it goes well.
 spec type Action = write(Command) | read(Register) | choose(Text) | recover(Int, Int)
 
-spec fn transfers_of(step: Step) -> [Action] {
-  match step {
-    :send(command) => [:write(command)]
-    :readback(readback) => readback.registers.map(register => Action.read(register))
-    :wait(wait) => [:read(wait.register)]
-  }
-}
+spec fn Readback.reads(self) -> [Action] { @registers.map(register => Action.read(register)) }
 
 spec fn RunLog.actions(self) -> [Action] {
   @entries.map(entry => match entry.event {
@@ -31,29 +25,54 @@ spec fn RunLog.actions(self) -> [Action] {
   })
 }
 
-// Has an item for each step that a run has finished: the branch that it chose, or none for a
-// command. A claim can't call a readback's function, so this remembers what that returned.
-type History = ProofOnly<List<Branch?>>
+// Has an item for each command and readback that a run has finished, and for each try of a wait
+// that didn't stop it. A claim can't call a readback's function, so this remembers what that
+// returned. For a try, it remembers which of the log's entries were its reads.
+type History = ProofOnly<List<Turn>>
+spec type Turn = sent | chose(Branch) | tried(List<Entry>)
 
 spec data Progress { done: List<Action> = [], left: List<Due> }
 
 // How far a sequence has got after `history`. This is what it means to run one in order.
-spec fn progress(sequence: [Step], history: [Branch?]) -> Progress {
-  choice = history.last() else return Progress { left: numbered(sequence, [], 0) }
-  so_far = progress(sequence, history[..history.size - 1])
-  due = so_far.left.first() else return so_far
-  done = so_far.done + transfers_of(due.step)
-  if due.step is :send(_) { return Progress { done, left: so_far.left[1..] } }
-  branch = choice else return so_far
-  Progress {
-    done: done + [:choose(branch.name)],
-    left: numbered(branch.steps, due.within + [(due.number, branch.name)], 0) + so_far.left[1..],
+spec fn progress(sequence: [Step], history: [Turn]) -> Progress {
+  turn = history.last() else return Progress { left: numbered(sequence, [], 0) }
+  progress(sequence, history[..history.size - 1]).after(turn)
+}
+
+// A turn that the next step doesn't allow gets the sequence no further.
+spec fn Progress.after(self, turn: Turn) -> Progress {
+  due = @left.first() else return self
+  match (due.step, turn) {
+    (:send(command), :sent) => Progress { done: @done + [:write(command)], left: @left[1..] }
+    (:readback(readback), :chose(branch)) => Progress {
+      done: @done + readback.reads() + [:choose(branch.name)],
+      left: numbered(branch.steps, due.within + [(due.number, branch.name)], 0) + @left[1..],
+    }
+    (:wait(wait), :tried(reads)) if wait.is_met_by(reads) => Progress {
+      done: @done + wait.reads(reads.size),
+      left: @left[1..],
+    }
+    (:wait(wait), :tried(reads))
+        if wait.runs_out_in(reads) and 0 <= due.recoveries < wait.retries => {
+      number = due.recoveries + 1
+      Progress {
+        done: @done + wait.reads(reads.size) + [:recover(number, wait.retries)],
+        left: numbered(wait.recovery, due.within + [(due.number, recovery_name(number))], 0)
+          + [Due { ..due, recoveries: number }]
+          + @left[1..],
+      }
+    }
+    else => self
   }
 }
 
 // Whether `place` is the first unfinished step's, and the log goes no further than its transfers.
 spec fn Progress.stopped_at(self, place: Place, log: RunLog) -> Bool {
-  @left.first() is some(due) and place.is_of(due) and log.is_partway(@done, transfers_of(due.step))
+  @left.first() is some(due) and place.is_of(due) and match due.step {
+    :send(command) => log.is_partway(@done, [:write(command)])
+    :readback(readback) => log.is_partway(@done, readback.reads())
+    :wait(wait) => log.is_partway_through(@done, wait)
+  }
 }
 
 spec fn RunLog.is_partway(self, done: [Action], next: [Action]) -> Bool {
@@ -74,7 +93,10 @@ spec fn left_in(levels: [(Level, Text)]) -> [Due] {
 }
 
 spec fn Level.left_within(self, outer: [(Level, Text)]) -> [Due] {
-  numbered(@left.reversed(), path_through(outer), @taken)
+  within = path_through(outer)
+  rest = numbered(@left.reversed(), within, @taken)
+  wait = @recovering else return rest
+  [Due { within, number: @taken, step: :wait(wait), recoveries: @recoveries }] + rest
 }
 
 spec fn path_through(levels: [(Level, Text)]) -> [(Int, Text)] {
@@ -83,5 +105,7 @@ spec fn path_through(levels: [(Level, Text)]) -> [(Int, Text)] {
 
 // Whether this is the step that the cursor handed out last.
 spec fn Cursor.is_at(self, due: Due) -> Bool {
-  @current.taken == due.number and path_through(@outer) == due.within
+  @current.taken == due.number
+    and @current.recoveries == due.recoveries
+    and path_through(@outer) == due.within
 }

@@ -52,7 +52,7 @@ spec fn Reason.is_about_running_out(self, wait: Wait) -> Bool {
   self is :not_ready(NotReady { register, mask, value, .. })
     and register == wait.register
     and mask == wait.mask
-    and value == wait.value
+    and value == wait.wanted
 }
 
 spec fn RunLog.ends_with(self, event: Event) -> Bool {
