@@ -317,11 +317,15 @@ fn Runner.poll(edit self, wait: Wait) -> List<u8> fails Reason {
   spec done = (old self).log.actions()
 
   // It ends at the first read that matches or runs out, and no sooner.
-  claim wait.goes_on_through(@log.since(done.size), @log.entries.size - done.size - 1)
   claim if succeeds {
     reads = @log.since(done.size)
     (wait.is_met_by(reads) or wait.runs_out_in(reads))
       and @log.ends_with(:read(wait.register, result))
+  }
+
+  // Each read is a whole interval after the end of the one before.
+  claim before PanelBus.read(_, _) {
+    any read_clock returned now { wait.is_past_every_interval(now) }
   }
 
   claim @log.is_partway_through(done, wait)
@@ -341,6 +345,8 @@ fn Runner.poll(edit self, wait: Wait) -> List<u8> fails Reason {
   loop {
     invariant wait.goes_on_through(@log.since(first), @log.entries.size - first)
     invariant @log.is_partway_through(done, wait)
+    invariant Pacer.rest never called
+      or any read_clock returned now { wait.is_past_every_interval(now) }
     invariant @pacer.ready_at >= old @pacer.ready_at and is_past_every_delay(@pacer.ready_at)
     invariant @pacer.leaves_no_new_delay((old self).pacer)
     invariant reads_were_whole()

@@ -2,17 +2,21 @@
 
 part of panel_init
 
-// Whether the last read matched.
+// Whether the last read matched, and no earlier one should have ended the try.
 spec fn Wait.is_met_by(self, reads: [Entry]) -> Bool {
   reads.last() is some(entry)
     and entry.event is :read(register, answer)
     and register == @register
     and id_pattern.matches(answer, @mask, @wanted)
+    and @goes_on_through(reads, reads.size - 1)
 }
 
-// Whether the last read didn't match, and started at or after the limit.
+// Whether the last read didn't match, and was the first to start at or after the limit.
 spec fn Wait.runs_out_in(self, reads: [Entry]) -> Bool {
-  reads.last() is some(entry) and @is_missed_by(entry) and entry.at - reads[0].at >= @limit
+  reads.last() is some(entry)
+    and @is_missed_by(entry)
+    and entry.at - reads[0].at >= @limit
+    and @goes_on_through(reads, reads.size - 1)
 }
 
 // Whether the wait had to go on after each of its first `count` reads.
@@ -44,4 +48,10 @@ spec fn RunLog.is_partway_through(self, done: [Action], wait: Wait) -> Bool {
 // Whether this step is a wait that has run out in `reads`, and has had all of its retries.
 spec fn Due.gives_up_in(self, reads: [Entry]) -> Bool {
   @step is :wait(wait) and wait.runs_out_in(reads) and @recoveries >= wait.retries
+}
+
+// Whether `time` is past the end of every delay that has been started, and the rest of the
+// interval.
+spec fn Wait.is_past_every_interval(self, time: MonotonicTime) -> Bool {
+  every Pacer.rest(pacer, _) returned _ { time >= pacer.ready_at + (@interval - @register.delay) }
 }
