@@ -1,5 +1,5 @@
 # panel_init
-A Stet package that brings up a small display panel. It sends an init sequence, reads the panel's ID registers after sleep-out, and runs the variant for that revision. It never sends a command before the last one's delay has elapsed. It logs each command with its time, and says where and why a bring-up stopped.
+A Stet package that brings up a small display panel. It sends an init sequence, reads the panel's ID registers after sleep-out, and runs the variant for that revision. It can wait until the panel says that it's ready, and reset one that's stuck. It never sends a command before the last one's delay has elapsed. It logs each command with its time, and says where and why a bring-up stopped.
 
 Add it to a program with `stet add DIR acme/panel_init`, where DIR is this folder. Then write `may use Clock, Timer` below its entry in package.stet.
 
@@ -59,7 +59,7 @@ It prints a log like this one:
   130.252 ms  write 0x29
 ```
 
-A run that stops fails with `Stopped { place, reason }`, which prints as in `stopped at step 2: ID (0x04) returned 1 byte instead of 2`. Keep one `Runner` for each panel, so that a retry waits for any delay that's still owed. demo/main.stet brings up four boards, two of which stop.
+A run that stops fails with `Stopped { place, reason }`, which prints as in `stopped at step 2: ID (0x04) returned 1 byte instead of 2`. Keep one `Runner` for each panel, so that a retry waits for any delay that's still owed. demo/main.stet brings up six boards, of which one recovers and three stop.
 
 ## Steps
 | Step | What it does |
@@ -67,9 +67,50 @@ A run that stops fails with `Stopped { place, reason }`, which prints as in `sto
 | `command(code, parameters, delay)` | Writes a command. The delay runs from the end of its transfer to the start of the next one. |
 | `reset(delay)`, `sleep_in(delay)`, `sleep_out(delay)` | Write 0x01, 0x10 and 0x11 with no parameters. Registers can only be read after a sleep-out that no reset or sleep-in has undone. |
 | `by_id(registers, variants)` | Reads the registers, joins their bytes in order, and runs the first variant whose value agrees with them in every bit of its mask. A mask of all zeros matches everything. Any other mask, and its value, must be as long as the ID, or this fails with `BadVariant`. |
-| `readback(registers, choose)` | Does the same with your own function, for what a mask can't say. It takes the bytes, and returns a named `Branch` of steps, or none to stop. It may use your ports, but it can't wait. |
+| `readback(registers, choose)` | Does the same with your own function, for what a mask can't say. It takes the bytes, and returns a named `Branch` of steps, or none to stop. It may use your ports, but it can't block. |
+| `wait_until(register, mask, value, interval, limit, recovery, retries)` | Reads the register until an answer matches, by the same rule as for variants. A mask or a value of the wrong length fails with `BadWait`. `recovery` and `retries` are optional. |
 
-A variant's steps may include more readbacks. Once they're done, the sequence goes on with the step after the readback.
+A variant's steps may include waits and more readbacks. Once they're done, the sequence goes on with the step after the readback.
+
+## Waiting for the panel
+This waits for the booster, and resets the panel up to twice if it doesn't start:
+
+```stet
+import acme/panel_init { Register, Step, command, reset, sleep_out, wait_until }
+
+fn booster_sequence() -> List<Step> {
+  booster = wait_until(
+    Register { name: "status", address: 0x0a },
+    mask: [0x80],
+    value: [0x80],
+    interval: 10ms,
+    limit: 10ms,
+    recovery: [reset(5ms), sleep_out(120ms)],
+    retries: 2,
+  )
+
+  [sleep_out(120ms), booster, command(0x29)]
+}
+```
+
+A panel that needs one reset gives this log:
+
+```
+    0.000 ms  write 0x11
+  120.000 ms  read status (0x0a) [00]
+  130.000 ms  read status (0x0a) [00]
+  130.000 ms  recovery 1 of 2
+  130.000 ms  write 0x01
+  135.000 ms  write 0x11
+  255.000 ms  read status (0x0a) [9c]
+  255.000 ms  write 0x29
+```
+
+- Between reads, it leaves the interval or the register's delay, whichever is longer. After the last one, only the delay is owed.
+- The wait runs out when a read that started at least `limit` after the first doesn't match. So a limit of `0s` reads once, which checks that a setting took.
+- With a retry left, it runs the recovery steps, which may be of any kind, and starts again with its whole limit. A stop among them has a place such as `step 2 > recovery 1 > step 2`.
+- With none left, the run stops with `:not_ready(NotReady { register, answer, mask, value })`, which prints as in `stopped at step 2: status (0x0a) is [08], wanted [80] under mask [80]`.
+- A read that goes wrong, a deadline or a cancel stops the run, and starts no recovery.
 
 ## Testing a sequence
 Your tests can import `FakePanel`, which answers reads from a map and records each transfer. panel_init.fakes describes how to make it slow or faulty. This tests the sequence above:
@@ -90,17 +131,24 @@ test "revision B gets its gamma table" with PanelBus = rev_b_panel() {
 }
 ```
 
+To test a wait, give a register several answers, as in `FakePanel { answers: Map.of_pairs([(0x0a, [[0x00], [0x00], [0x9c]])]) }`. Each read gets the next, and the last repeats.
+
 ## What's proved
-- A step holds just what you wrote: the code, all of the parameters, the exact delay, and every register.
-- A runner starts no write or read until the clock shows that the delay of each of its earlier ones has elapsed. That includes one that failed, and one from an earlier run. Since the clock rounds down, it also sleeps for the whole delay, or else waits a microsecond longer.
-- Unless a wait was interrupted, the clock shows that every delay has elapsed by the time that a run returns or fails, even one that an earlier run left.
-- A run that succeeds has taken every step once and in order, with a chosen branch's steps before the rest, and has sent nothing else.
+- A step holds just what you wrote: the code, all of the parameters, the exact delay, every register, and each of a wait's settings.
+- A runner starts no write or read until the clock shows that the delay of each of its earlier ones has elapsed. That includes one in a wait or a recovery, one that failed, and one from an earlier run. Since the clock rounds down, it also sleeps for the whole delay, or else waits a microsecond longer.
+- Unless a cancel or a deadline cut a pause short, the clock shows that every delay has elapsed by the time that a run returns or fails, even one that an earlier run left.
+- A run that succeeds has taken every step once and in order, with a chosen branch's steps before the rest, and has sent nothing else. Only a wait is tried again, after all of its recovery steps.
 - A readback's choice is made after every register has been read in full, from their bytes joined in order.
 - Before each choice, the run waits on the bus or the timer, which is where a deadline or a cancel can stop it.
 - Matching is exact in every bit of the mask, and a mask of all zeros matches everything.
 - The function that `by_id` writes for its step picks the first variant that matches, with all of its steps, and picks none only if none matches. `by_id` fails just when a variant has a mask that isn't all zeros, and that mask or its value isn't as long as the ID.
+- `wait_until` fails just when its mask isn't all zeros, and that mask or its value isn't as long as the register.
+- A run never goes past a wait unless that wait's last read matched.
+- A wait only runs out when a read doesn't match, and the log shows that it started at least the limit after that try's first. A try ends at the first read that matches or runs out.
+- A wait only recovers when it has run out, and no more often than its retries allow each time that it's reached. Each recovery is logged with its number. A run only stops as `not_ready` once the wait has had them all, and then gives its register, last answer, mask and value.
+- Within a try, no read starts until the clock has shown that the interval has passed since the one before ended.
 - A read that returns too few bytes fails the run with that register and the bytes that came.
-- After a failed transfer, a read of the wrong length or an unknown ID, the run sends nothing more, and doesn't succeed.
+- After a failed transfer, a read of the wrong length, an unknown ID or a wait that ran out for good, the run sends nothing more, and doesn't succeed.
 - A run only stops for something that happened, and gives that as its reason. Its place is that of the first step that it didn't finish, and any command or register that the reason names is that step's.
 - A run reads no register unless it has sent a sleep-out that no reset or sleep-in has undone.
 - Whether a run succeeds or stops, its log has each of its writes and reads, in order, and no others. Each has its outcome, and the time that the clock showed just before it started.
@@ -112,9 +160,9 @@ test "revision B gets its gamma table" with PanelBus = rev_b_panel() {
 - They don't say that a run ends, or that it never panics.
 
 ## What's only tested
-Those handovers, that a good run finishes and waits no longer than it has to, that it waits for an earlier run's delay before it calls your sequence function, the time of a `chose` entry, `RunLog.variants`, the wording of logs and stops, and the fake panel.
+Those handovers, that a good run finishes and waits no longer than it has to, that it waits for an earlier run's delay before it calls your sequence function, that an interrupted interval isn't owed, that a deadline starts no recovery, the time of a `chose` or `recovery` entry, `RunLog.variants`, the wording of logs and stops, and the fake panel.
 
-The tests compare generated sequences with a plain model, and measure the gaps at a fake panel under deadlines, cancels and bus faults. They also try a clock that rounds, long tables and deeply nested readbacks. `stet test --scripts` runs a million commands on the real clock. It also checks that the compiler refuses a readback that uses the bus, a copy of a runner and an edit to its log. Nothing has been tried on real hardware.
+The tests compare generated sequences with a plain model, and measure the gaps at a fake panel under deadlines, cancels and bus faults. They also try a clock that rounds, long tables, long waits and deeply nested readbacks. `stet test --scripts` runs a million commands on the real clock. It also checks that the compiler refuses a readback that uses the bus, a copy of a runner and an edit to its log. Nothing has been tried on real hardware.
 
 ## What's checked at run time
-A negative delay or a register of size 0 is a caller's mistake, which is checked where the value is made, and panics. So does `by_id`, if its registers' sizes add up to more than an Int holds.
+A negative delay, limit or number of retries, an interval of zero or less, or a register of size 0 is a caller's mistake, which is checked where the value is made, and panics. So does `by_id`, if its registers' sizes add up to more than an Int holds.

@@ -1,5 +1,5 @@
 // Brings up a display panel by sending it an init sequence, which can read the panel's ID registers
-// and choose a variant for its revision.
+// and choose a variant for its revision, and wait until the panel says that it's ready.
 
 pub module
 
