@@ -156,6 +156,7 @@ To test a wait, give a register several answers, as in `FakePanel { answers: Map
 ### Where the proofs stop
 - A claim can't call a function that a step or a caller supplies. So three handovers, of one line each, are only tested: `run` passes on the list that your sequence function returns, `by_id` puts its function in the step, and `Readback.ask` passes the ID to a readback's function and takes its answer. For the same reason, it's only tested that each of those functions is called just once.
 - They cover what the runner sends, and not code of yours that uses the bus itself. They assume that your functions keep off the bus. If you add the package as above, the compiler only checks that of a readback's function. If you copy its files into your own package, it checks your sequence function too.
+- What they say of a stop doesn't cover a failure of your sequence function, which `run` just passes on.
 - They believe the clock and the timer, and your driver when it says that a transfer is over.
 - They don't say that a run ends, or that it never panics.
 
