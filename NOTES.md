@@ -1,7 +1,9 @@
 # Notes
 
 ## Open questions about the spec
-None.
+The ticket for optional commands says that after one fails, the run goes on "as it would have without that command". But a command that failed may still have reached the panel, so in two cases that clashes with a rule below, and the rule is kept. Is that what you want?
+- Its delay is still waited out (rule 1).
+- After a failed optional reset or sleep-in, the panel counts as asleep, so a read stops the run unless a sleep-out comes first (rule 5).
 
 ## Rules that must always hold
 1. No command or read is sent before the delay of the one before it has elapsed, in a wait, in a recovery or anywhere else.
@@ -13,6 +15,8 @@ None.
 7. Every command that went to the bus is in the log, in order and with its time.
 8. The sequence never goes past a wait unless that wait's last read matched.
 9. A wait never runs out before a read at or after its limit has failed to match, and never recovers more often than its retries allow.
+10. A run only goes on after a failed transfer if that was a command that I marked optional.
+11. The list of failed optional commands has every optional command that the driver said had failed in that run, and nothing else.
 
 ## Other rules
 - An all-zero mask of any length matches any answer. Any other mask, and its value, must be as long as the ID or the wait's register, or the sequence is refused as it's built. If a readback's function builds such a step, the run stops at that readback.
@@ -39,3 +43,11 @@ None.
 - Waits and recoveries aren't among the variants chosen, though a variant that's chosen during a recovery is.
 - An interval of zero or less, a negative limit or a negative number of retries is a caller's mistake.
 - The fake panel can give a register several answers, one for each read in turn, with the last repeating. A read uses one up even if it fails or the panel is asleep, and a reset doesn't rewind them.
+
+### Optional commands
+- Any command can be marked optional, in a sequence, a variant or a recovery. One that's sent is logged like any other, with no trace of its mark.
+- If the driver says that one failed, or its answer is malformed, the run waits out its delay and goes on with the next step. The log says `write 0xb9 [ff 83] failed (optional): no acknowledgment`, with the driver's description.
+- The list of those that failed is in order and has repeats, whether the run succeeded or stopped. Each run starts a new one.
+- An optional sleep-out that failed doesn't wake the panel. An optional reset or sleep-in that failed undoes an earlier sleep-out, just as one that was sent does.
+- A deadline or a cancel stops the run at an optional command as `interrupted`, even if it's the last step. If that cut the transfer short, the command is logged as plain `failed`, and isn't listed. If the driver said that it failed, it's logged and listed as a failed optional command, even if the driver only said so because it was interrupted.
+- The fake panel can refuse every write of some codes. It still sees each one and acts on it, as it does with any transfer that fails.
