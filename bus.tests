@@ -33,6 +33,18 @@ test "the fake panel records each transfer and the gaps between them, even if on
   expect PanelBus.gaps() == [7ms, 0s]
 }
 
+test "the fake panel sees and fails every write of a code that it refuses, and nothing else" {
+  PanelBus.awake_from = Clock.monotonic()
+  PanelBus.refused_codes = [0x04, reset_code]
+  expect PanelBus.write(0x04, [0xff]) == :failed("no acknowledgment")
+  expect PanelBus.write(0x29, []) == :sent
+  expect PanelBus.write(0x04, []) == :failed("no acknowledgment")
+  expect PanelBus.read(0x04, 1) == :answered([0x38])
+  expect PanelBus.write(reset_code, []) == :failed("no acknowledgment")
+  expect PanelBus.read(0x04, 1) == :answered([0])
+  expect PanelBus.transfers.size == 6
+}
+
 test "the fake panel gives a register's answers in turn, and repeats the last" {
   PanelBus.awake_from = Clock.monotonic()
   PanelBus.answers[0x0a] = [[1], [], [3, 4]]

@@ -19,6 +19,8 @@ pub data FakePanel {
   transfer_time: Duration = 0s,
   // The position in `transfers` of one that fails, after the panel has seen it.
   failing_transfer: Size? = none,
+  // Every write of one of these codes fails in the same way.
+  refused_codes: List<u8> = [],
   transfers: List<Transfer> = [],
   // When the panel's registers can first be read, or none while it's asleep.
   awake_from: MonotonicTime? = none,
@@ -34,7 +36,8 @@ pub FakePanel is PanelBus {
       }
     }
 
-    if @has_just_failed() { :failed("no acknowledgment") } else { :sent }
+    if @has_just_failed() or @refused_codes.has(code) { return :failed("no acknowledgment") }
+    :sent
   }
 
   fn read(edit self, address: u8, size: RegisterSize) -> PanelBus.read {
