@@ -28,8 +28,10 @@ pub data Command { code: u8, parameters: List<u8> = [], delay: Delay = 0s }
 // A read is a command too, so it can have a delay of its own. `name` is for logs and reports.
 pub data Register { name: Text, address: u8, size: RegisterSize = 1, delay: Delay = 0s }
 
-fn is_awake_after(command: Command, was_awake: Bool) -> Bool {
+// A command that wasn't sent may or may not have reached the panel. So it can put the panel to
+// sleep, but can't be trusted to have woken it.
+fn is_awake_after(command: Command, was_sent: Bool, was_awake: Bool) -> Bool {
   if not command.parameters.is_empty() { return was_awake }
   if command.code == reset_code or command.code == sleep_in_code { return false }
-  was_awake or command.code == sleep_out_code
+  was_awake or (was_sent and command.code == sleep_out_code)
 }

@@ -143,8 +143,8 @@ fn Runner.run_steps(edit self, take steps: List<Step>, edit history: History) fa
 
     {
       match step {
-        :send(command) => {
-          @send(command)
+        :send(command) | :send_optional(command) => {
+          @send(command, is_optional: step is :send_optional(_))
           history = proof_only(history + [:sent])
         }
         :readback(readback) => cursor.enter(@choose_branch(readback, edit history))
@@ -361,7 +361,7 @@ fn Runner.poll(edit self, wait: Wait) -> List<u8> fails Reason {
   }
 }
 
-fn Runner.send(edit self, command: Command) fails Reason {
+fn Runner.send(edit self, command: Command, is_optional: Bool) fails Reason {
   claim before PanelBus.write(code, parameters) {
     code == command.code
       and parameters == command.parameters
@@ -381,13 +381,24 @@ fn Runner.send(edit self, command: Command) fails Reason {
 
   started = @pacer.wait() else fail :interrupted
   answer = PanelBus.write(command.code, command.parameters)
-  @log.add(started, if answer is :sent { :wrote(command) } else { :write_failed(command) })
-  if answer is :sent { @is_awake = is_awake_after(command, @is_awake) }
+  event: Event = match answer {
+    :sent => :wrote(command)
+    :failed(why) if is_optional => :optional_failed(command, why)
+    :malformed if is_optional => :optional_failed(command, malformed_answer)
+    :failed(_) | :malformed | :timed_out | :canceled => :write_failed(command)
+  }
+
+  @log.add(started, event)
+  @is_awake = is_awake_after(command, was_sent: answer is :sent, was_awake: @is_awake)
 
   // A command that failed may still have reached the panel, so it gets its delay too.
   is_rested = @pacer.rest(command.delay)
   match answer {
     :sent => if not is_rested { fail :interrupted }
+    // A driver may report a deadline or a cancel as its own failure, which mustn't hide it.
+    :failed(_) | :malformed if is_optional => if not is_rested or Timer.sleep(0s) is not :woke {
+      fail :interrupted
+    }
     :failed(why) => fail :write_failed(command, why)
     :malformed => fail :write_failed(command, malformed_answer)
     :timed_out | :canceled => fail :interrupted

@@ -11,7 +11,8 @@ pub data Entry { at: Duration, event: Event }
 pub type Event =
   | wrote(Command)
   | write_failed(Command)
-  | read(Register, List<u8>)  // These are the bytes that arrived, however many that was.
+  | optional_failed(Command, Text)  // The Text is the driver's description.
+  | read(Register, List<u8>)        // These are the bytes that arrived, however many that was.
   | read_failed(Register)
   | chose(Text)
   | recovery(Int, Retries)  // Which recovery this is, from 1, and how many its wait may have.
@@ -19,6 +20,13 @@ pub type Event =
 // Returns the names of the variants that were chosen, in order.
 pub fn RunLog.variants(self) -> List<Text> {
   @entries.filter_map(entry => if entry.event is :chose(name) { name } else { none })
+}
+
+// Returns the optional commands that the driver said had failed, in order and with repeats.
+pub fn RunLog.failed_optional_commands(self) -> List<Command> {
+  @entries.filter_map(entry => {
+    if entry.event is :optional_failed(command, _) { command } else { none }
+  })
 }
 
 fn RunLog.add(edit self, time: MonotonicTime, take event: Event) {

@@ -2,8 +2,9 @@
 
 part of panel_init
 
-// A wait is boxed because it would make every step of a long table three times as large.
-pub type Step = send(Command) | readback(Readback) | wait(Box<Wait>)
+// A wait is boxed because it would make every step of a long table three times as large. The mark
+// of an optional command isn't in its Command, so that one that's sent is logged like any other.
+pub type Step = send(Command) | send_optional(Command) | readback(Readback) | wait(Box<Wait>)
 
 // `choose` is given the registers' bytes, joined in order, and returns none if it doesn't know the
 // panel. It may use ports, as it would to read a strap pin. It's `nonblocking` so that it can't use
@@ -16,33 +17,37 @@ pub data Readback {
 // The steps that a readback chose. They run before the steps that follow that readback.
 pub data Branch { name: Text, steps: List<Step> }
 
-pub fn command(code: u8, parameters: [u8] = [], delay: Delay = 0s) -> Step {
-  claim result.sends(code, parameters, delay)
+// If the driver says that an optional command failed, the run logs that and goes on. The command
+// may still have reached the panel, so it gets its delay, and a reset or sleep-in counts as done.
+pub fn command(code: u8, parameters: [u8] = [], delay: Delay = 0s, optional: Bool = false) -> Step {
+  claim result.sends(code, parameters, delay, optional)
 
-  :send(Command { code, parameters, delay })
+  made = Command { code, parameters, delay }
+  if optional { :send_optional(made) } else { :send(made) }
 }
 
 // These claims spell the codes out, so that they also check the constants.
-pub fn reset(delay: Delay) -> Step {
-  claim result.sends(0x01, [], delay)
+pub fn reset(delay: Delay, optional: Bool = false) -> Step {
+  claim result.sends(0x01, [], delay, optional)
 
-  command(reset_code, [], delay)
+  command(reset_code, [], delay, optional)
 }
 
-pub fn sleep_in(delay: Delay) -> Step {
-  claim result.sends(0x10, [], delay)
+pub fn sleep_in(delay: Delay, optional: Bool = false) -> Step {
+  claim result.sends(0x10, [], delay, optional)
 
-  command(sleep_in_code, [], delay)
+  command(sleep_in_code, [], delay, optional)
 }
 
-pub fn sleep_out(delay: Delay) -> Step {
-  claim result.sends(0x11, [], delay)
+pub fn sleep_out(delay: Delay, optional: Bool = false) -> Step {
+  claim result.sends(0x11, [], delay, optional)
 
-  command(sleep_out_code, [], delay)
+  command(sleep_out_code, [], delay, optional)
 }
 
-spec fn Step.sends(self, code: u8, parameters: [u8], delay: Duration) -> Bool {
-  self is :send(sent)
+spec fn Step.sends(self, code: u8, parameters: [u8], delay: Duration, optional: Bool) -> Bool {
+  self is :send(sent) | :send_optional(sent)
+    and (self is :send_optional(_)) == optional
     and sent.code == code
     and sent.parameters == parameters
     and sent.delay == delay

@@ -18,6 +18,7 @@ Event is Shown {
     match self {
       :wrote(command) => "write {command}"
       :write_failed(command) => "write {command} failed"
+      :optional_failed(command, why) => "write {command} failed (optional): {why}"
       :read(register, bytes) => "read {register} {in_hex(bytes)}"
       :read_failed(register) => "read {register} failed"
       :chose(name) => "chose {name}"

@@ -18,7 +18,7 @@ spec fn Readback.reads(self) -> [Action] { @registers.map(register => Action.rea
 
 spec fn RunLog.actions(self) -> [Action] {
   @entries.map(entry => match entry.event {
-    :wrote(command) | :write_failed(command) => Action.write(command)
+    :wrote(command) | :write_failed(command) | :optional_failed(command, _) => Action.write(command)
     :read(register, _) | :read_failed(register) => Action.read(register)
     :chose(name) => Action.choose(name)
     :recovery(number, retries) => Action.recover(number, retries)
@@ -69,7 +69,7 @@ spec fn Progress.after(self, turn: Turn) -> Progress {
 // Whether `place` is the first unfinished step's, and the log goes no further than its transfers.
 spec fn Progress.stopped_at(self, place: Place, log: RunLog) -> Bool {
   @left.first() is some(due) and place.is_of(due) and match due.step {
-    :send(command) => log.is_partway(@done, [:write(command)])
+    :send(command) | :send_optional(command) => log.is_partway(@done, [:write(command)])
     :readback(readback) => log.is_partway(@done, readback.reads())
     :wait(wait) => log.is_partway_through(@done, wait)
   }

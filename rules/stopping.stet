@@ -29,6 +29,7 @@ spec fn RunLog.bears_out(self, reason: Reason, is_awake: Bool) -> Bool {
 spec fn Reason.is_about(self, step: Step) -> Bool {
   match step {
     :send(command) => @is_about_writing(command)
+    :send_optional(_) => self is :interrupted
     :readback(readback) => @is_about_reading(readback.registers)
       or self is :no_variant(_) | :bad_variant(_) | :bad_wait(_)
     :wait(wait) => @is_about_reading([wait.register]) or @is_about_running_out(wait)

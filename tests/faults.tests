@@ -46,7 +46,8 @@ fn needed_after(request: Request) -> Duration {
 fn expect_a_true_log(runner: Runner, first: Size) {
   logged = runner.log.entries.filter_map(entry => {
     request: Request = match entry.event {
-      :wrote(sent) | :write_failed(sent) => :write(sent.code, sent.parameters)
+      :wrote(sent) | :write_failed(sent) | :optional_failed(sent, _) =>
+        :write(sent.code, sent.parameters)
       :read(register, _) | :read_failed(register) => :read(register.address, register.size)
       :chose(_) | :recovery(_, _) => return none
     }
