@@ -209,6 +209,55 @@ test "a stuck panel is never taken for ready when the bus loses and delays trans
   expect_a_clean_finish_after_waits(edit runner)
 }
 
+// The usual sequence, after two optional commands.
+fn lenient_sequence() -> List<Step> {
+  [command(0xe0, [1], 30ms, optional: true), panel_init.reset(10ms, optional: true)] + sequence()
+}
+
+// A test that looks at a port's calls has to keep them all, so it can't make thousands of runs.
+type SomeDeadlines = List<u8> where it.size <= 100
+
+test "the delays, log and list are right, wherever a deadline meets a refused optional command" (
+  deadlines: SomeDeadlines,
+) {
+  sim.set_max_delay(0ms)
+  var runner = Runner.new()
+  for deadline in deadlines {
+    first = PanelBus.transfers.size
+    earlier_writes = PanelBus.write.calls.size
+    PanelBus.failing_transfer = first
+    tasks.limit_waits(
+      Int(deadline) * 1ms,
+      () => runner.run(lenient_sequence),
+    ) catch panel_init.Stopped { reason: :interrupted, .. } {}
+
+    expect_a_true_log(runner, first)
+    expect runner.log.failed_optional_commands().size
+      == PanelBus.write.calls[earlier_writes..].count(call => call.result is some(:failed(_)))
+  }
+
+  PanelBus.failing_transfer = none
+  expect_a_clean_finish(edit runner)
+}
+
+test "only optional commands are passed over or listed when the bus loses and delays transfers" {
+  var runner = Runner.new()
+  PanelBus.failing_transfer = 0
+  simulate(() => tasks.limit_waits(1s, () => runner.run(lenient_sequence)) catch _ {})
+
+  failed =
+    PanelBus.write.calls.first_items(2).filter(call => call.result is some(:failed(_) | :malformed))
+  expect runner.log.failed_optional_commands().map(sent => sent.code)
+    == failed.map(call => call.args.code)
+  for index, call in PanelBus.write.calls {
+    is_passed_over = index < 2 and call.result is some(:failed(_) | :malformed)
+    expect call.result is some(:sent) or is_passed_over or index == PanelBus.write.calls.size - 1
+  }
+
+  PanelBus.failing_transfer = none
+  expect_a_clean_finish(edit runner)
+}
+
 port BusyPin {
   is_high() -> Bool
 }

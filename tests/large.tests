@@ -26,6 +26,15 @@ test "a long sequence and a long branch are sent whole" {
   expect "{runner.log}".lines().size == 2 * rows + 1
 }
 
+test "every one of many failed optional commands is listed, in order" {
+  rows = 5000
+  PanelBus.refused_codes = [0xb9]
+  var runner = Runner.new()
+  runner.run(() => List<Step>.filled_by(rows, row => command(0xb9, table_row(row), optional: true)))
+  expect runner.log.failed_optional_commands().map(failed => failed.parameters)
+    == List.filled_by(rows, row => table_row(row))
+}
+
 test "a long register reaches the readback's function, and is printed whole" {
   calibration = List.filled_by(300, i => u8.wrap(i))
   PanelBus.registers[0xa1] = calibration

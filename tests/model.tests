@@ -19,7 +19,12 @@ table Code | byte: u8 | parameters: Str {
   display  | 0x29     | ""
 }
 
-type Item = send(Code, Millis) | look(Millis, List<Option>) | wait(Watch)
+type Item =
+  | send(Code, Millis)
+  | send_optional(Code, Millis)
+  | look(Millis, List<Option>)
+  | wait(Watch)
+
 data Option { mask: (Bits, Bits), value: (Bits, Bits), items: List<Item> }
 
 type Brief = Int where 0 <= it <= 12
@@ -37,12 +42,14 @@ data Watch {
 }
 
 // The ID is two registers of one byte each. An ID byte that's none comes back short. The status
-// register gives `statuses` in turn, and then `last_status` for good.
+// register gives `statuses` in turn, and then `last_status` for good. Every write of a refused
+// code's byte fails.
 data Board {
   first: Bits,
   second: Bits?,
   transfer_time: Millis,
   failing_transfer: u8?,
+  refused: Code?,
   statuses: List<Bits>,
   last_status: Bits,
 }
@@ -55,12 +62,15 @@ fn fake_of(board: Board) -> FakePanel {
     answers: Map.of_pairs([(0x0a, statuses)]),
     transfer_time: board.transfer_time * 1ms,
     failing_transfer: board.failing_transfer.map(position => Size(position)),
+    refused_codes: if board.refused is some(code) { [code.byte] } else { [] },
   }
 }
 
 fn steps_of(items: [Item]) -> List<Step> {
   items.map(item => match item {
     :send(code, delay) => panel_init.command(code.byte, code.parameters, delay * 1ms)
+    :send_optional(code, delay) =>
+      panel_init.command(code.byte, code.parameters, delay * 1ms, optional: true)
     :look(delay, options) => {
       registers = [
         Register { name: "first", address: 0xda, delay: delay * 1ms },
@@ -104,12 +114,22 @@ data Model {
   delays: List<Duration> = [],
   chosen: List<Text> = [],
   recoveries: List<Text> = [],
+  failed_optional: List<Command> = [],
 }
 
 fn Model.transfer(edit self, request: Request, delay: Millis) {
   @requests.push(request)
   @delays.push(delay * 1ms)
   if @board.failing_transfer is some(position) and position == @requests.size - 1 { fail Cause.bus }
+}
+
+fn Model.write(edit self, code: Code, delay: Millis) {
+  // The panel may act on a command that fails, so it's only known to be awake after one that
+  // didn't.
+  if code is :reset | :sleep_in { @is_awake = false }
+  @transfer(:write(code.byte, code.parameters.bytes), delay)
+  if @board.refused is some(refused) and refused.byte == code.byte { fail Cause.bus }
+  if code is :wake { @is_awake = true }
 }
 
 fn agrees(id: Bits, mask: Bits, value: Bits) -> Bool {
@@ -150,13 +170,13 @@ fn Model.follow(edit self, items: [Item], within: [Choice]) fails Halt {
   for index, item in items {
     place = Place { within, step: index + 1 }
     match item {
-      :send(code, delay) => {
-        @transfer(:write(code.byte, code.parameters.bytes), delay) catch cause {
-          fail Halt { place, cause }
-        }
-
-        if code is :wake { @is_awake = true }
-        if code is :reset | :sleep_in { @is_awake = false }
+      :send(code, delay) => @write(code, delay) catch cause { fail Halt { place, cause } }
+      :send_optional(code, delay) => @write(code, delay) catch _ {
+        @failed_optional.push(Command {
+          code: code.byte,
+          parameters: code.parameters.bytes,
+          delay: delay * 1ms,
+        })
       }
       :look(delay, options) => {
         picked = @look(delay, options) catch cause { fail Halt { place, cause } }
@@ -219,11 +239,31 @@ test "a run does what the model says, and waits no longer than it has to" (
 ) {
   sim.set_max_delay(0ms)
   items = each<List<Item>>([], [:send(:wake, 120)]) + rest
+
+  // A refusal ends most runs early, so each board is also tried without it.
+  refused = if each(false, true) { board.refused } else { none }
+  expect_the_model(Board { ..board, refused }, items)
+}
+
+// Few of the runs above get past more than one failure, since any other command may be refused too.
+test "a run of optional commands does what the model says" (
+  board: Board,
+  refused: Code,
+  commands: List<(Code, Millis)>,
+  rest: List<Item>,
+) {
+  sim.set_max_delay(0ms)
+  items = commands.map(((code, delay)) => Item.send_optional(code, delay)) + rest
+  expect_the_model(Board { ..board, refused }, items)
+}
+
+fn expect_the_model(board: Board, items: [Item]) {
   var model = Model { board }, runner = Runner.new(), panel = fake_of(board)
   outcome = with PanelBus = edit panel { real_outcome(edit runner, items) }
   expect outcome == model.outcome(items)
   expect panel.requests() == model.requests
   expect runner.log.variants() == model.chosen
+  expect runner.log.failed_optional_commands() == model.failed_optional
   expect runner.log.entries
       .filter(entry => entry.event is :recovery(_, _))
       .map(entry => "{entry.event}")
