@@ -8,7 +8,7 @@ import ./id_pattern
 import ./pacing { Pacer, read_clock }
 
 part bus, report, steps, variants, waits, wording
-part rules/logging, rules/order, rules/stopping, rules/waiting
+part rules/logging, rules/optional, rules/order, rules/stopping, rules/waiting
 
 pub type Delay = pacing.Delay
 
@@ -40,12 +40,22 @@ pub fn Runner.run<E>(edit self, sequence: scope fn() -> List<Step> fails E) fail
   // However the run ends, its caller can use the bus at once, unless a wait was interrupted.
   claim @pacer.is_waited_out()
 
-  // Nothing is sent after anything has gone wrong, and the run doesn't pass for a success.
+  // Nothing is sent after anything has gone wrong, and the run doesn't pass for a success. `send`
+  // claims that it fails for every write that wasn't sent, except a failed optional one.
   claim before PanelBus.write(_, _) { all_went_well() }
   claim before PanelBus.read(_, _) { all_went_well() }
   claim if succeeds { all_went_well() }
 
-  // A read follows a sleep-out that nothing has undone.
+  // The list has just the writes that the driver said had failed, but for one that stopped the run.
+  // `run_steps` claims that each listed command has the mark, and that the one that stopped it
+  // hasn't.
+  claim if fails Stopped { reason: :write_failed(command, _), .. } {
+    failures() == @log.listed_failures() + [failure_of(command)]
+  } else {
+    failures() == @log.listed_failures()
+  }
+
+  // A read follows a sleep-out that nothing has undone, not even a command that failed.
   claim before PanelBus.read(_, _) { sleep_out_stands() }
 
   // A short read stops the run with its register named.
@@ -120,7 +130,11 @@ fn Runner.run_steps(edit self, take steps: List<Step>, edit history: History) fa
 
   claim @pacer.ready_at >= old @pacer.ready_at and is_past_every_delay(@pacer.ready_at)
   claim @pacer.leaves_no_new_delay((old self).pacer)
-  claim if succeeds { all_went_well() }
+  claim if succeeds { all_went_well() and failures() == @log.listed_failures() }
+  claim if fails stop {
+    failures() == @log.listed_failures() + failure_in(stop.reason)
+  }
+
   claim if fails stop { names_any_short_read(stop.reason) }
   claim if fails stop { @log.bears_out(stop.reason, was_woken()) }
   claim @log.shows_every_transfer() and @log.keeps_every_entry() and @log.began == old @log.began
@@ -132,6 +146,7 @@ fn Runner.run_steps(edit self, take steps: List<Step>, edit history: History) fa
 
     // The first step that goes wrong ends the loop.
     invariant all_went_well()
+    invariant failures() == @log.listed_failures()
     invariant @log.shows_every_transfer() and @log.keeps_every_entry()
     invariant @log.began == old @log.began
     invariant @is_awake == was_woken()
@@ -145,7 +160,7 @@ fn Runner.run_steps(edit self, take steps: List<Step>, edit history: History) fa
       match step {
         :send(command) | :send_optional(command) => {
           @send(command, is_optional: step is :send_optional(_))
-          history = proof_only(history + [:sent])
+          history = proof_only(history + [@log.last_write()])
         }
         :readback(readback) => cursor.enter(@choose_branch(readback, edit history))
         :wait(wait) => if not @try_wait(wait, cursor.current.recoveries, edit history) {
@@ -373,11 +388,17 @@ fn Runner.send(edit self, command: Command, is_optional: Bool) fails Reason {
   claim @pacer.ready_at >= old @pacer.ready_at
   claim @pacer.leaves_no_new_delay((old self).pacer)
   claim PanelBus.write.calls.size <= 1
-  claim if succeeds { PanelBus.write returned :sent }
-  claim if fails reason { reason.is_about_writing(command) }
+  claim if succeeds {
+    PanelBus.write returned :sent
+      or (is_optional and PanelBus.write returned :failed(_) | :malformed)
+  }
+
+  claim if fails reason {
+    if is_optional { reason is :interrupted } else { reason.is_about_writing(command) }
+  }
 
   claim before PanelBus.write(_, _) { is_at_start_time() }
-  claim @log.has_gained((old self).log, write_event(command))
+  claim @log.has_gained((old self).log, write_event(command, is_optional))
 
   started = @pacer.wait() else fail :interrupted
   answer = PanelBus.write(command.code, command.parameters)
@@ -473,7 +494,7 @@ spec fn delays_have_elapsed(owed: MonotonicTime) -> Bool {
 
 spec fn sleep_out_stands() -> Bool {
   PanelBus.write(sleep_out_code, []) returned :sent
-    and after PanelBus.write(code, parameters) returned :sent {
+    and after PanelBus.write(code, parameters) returned _ {
       if parameters.is_empty() and (code == reset_code or code == sleep_in_code) {
         PanelBus.write(sleep_out_code, []) returned :sent
       }
@@ -494,7 +515,7 @@ spec fn all_went_well() -> Bool {
     and Runner.send never failed
     and Runner.choose_branch never failed
     and Runner.try_wait never failed
-    and every PanelBus.write returned answer { answer is :sent }
+    and every PanelBus.write returned answer { answer is :sent | :failed(_) | :malformed }
 }
 
 spec fn names_any_short_read(reason: Reason) -> Bool {

@@ -15,6 +15,7 @@ spec fn RunLog.has_only_gained_reads(self, earlier: RunLog) -> Bool {
     and earlier.entries.is_prefix_of(@entries)
     and @keeps_every_entry()
     and @entries.flat_map(write_in) == earlier.entries.flat_map(write_in)
+    and @listed_failures() == earlier.listed_failures()
     and @entries.flat_map(read_in) == earlier.entries.flat_map(read_in) + reads_made()
 }
 
@@ -37,7 +38,10 @@ spec fn reads_made() -> [Read] {
 spec fn write_in(entry: Entry) -> [Write] {
   match entry.event {
     :wrote(Command { code, parameters, .. }) => [Write { code, parameters, was_sent: true }]
-    :write_failed(Command { code, parameters, .. }) => [Write { code, parameters, was_sent: false }]
+    :write_failed(Command { code, parameters, .. })
+      | :optional_failed(Command { code, parameters, .. }, _) => [
+        Write { code, parameters, was_sent: false },
+      ]
     else => []
   }
 }
@@ -71,10 +75,14 @@ spec fn RunLog.has_gained(self, earlier: RunLog, event: Event?) -> Bool {
 }
 
 // What has to be logged for the one write, or none if it wasn't made.
-spec fn write_event(command: Command) -> Event? {
+spec fn write_event(command: Command, is_optional: Bool) -> Event? {
   match PanelBus.write.calls.first() {
     none => none
     some(call) if call.result is some(:sent) => :wrote(command)
+    some(call) if is_optional and call.result is some(:failed(why)) =>
+      :optional_failed(command, why)
+    some(call) if is_optional and call.result is some(:malformed) =>
+      :optional_failed(command, malformed_answer)
     some(_) => :write_failed(command)
   }
 }

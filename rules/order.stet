@@ -11,14 +11,21 @@ spec fn numbered(steps: [Step], within: [(Int, Text)], taken: Int) -> [Due] {
   range_list(0, steps.size).map(i => Due { within, number: taken + i + 1, step: steps[i] })
 }
 
-// What a step does, whether or not it goes well.
-spec type Action = write(Command) | read(Register) | choose(Text) | recover(Int, Int)
+// What a step does, whether or not it goes well. But a write that's logged as a failed optional
+// command is a `pass_over`, which only a step with the mark allows.
+spec type Action =
+  | write(Command)
+  | pass_over(Command)
+  | read(Register)
+  | choose(Text)
+  | recover(Int, Int)
 
 spec fn Readback.reads(self) -> [Action] { @registers.map(register => Action.read(register)) }
 
 spec fn RunLog.actions(self) -> [Action] {
   @entries.map(entry => match entry.event {
-    :wrote(command) | :write_failed(command) | :optional_failed(command, _) => Action.write(command)
+    :wrote(command) | :write_failed(command) => Action.write(command)
+    :optional_failed(command, _) => Action.pass_over(command)
     :read(register, _) | :read_failed(register) => Action.read(register)
     :chose(name) => Action.choose(name)
     :recovery(number, retries) => Action.recover(number, retries)
@@ -29,7 +36,16 @@ spec fn RunLog.actions(self) -> [Action] {
 // that didn't stop it. A claim can't call a readback's function, so this remembers what that
 // returned. For a try, it remembers which of the log's entries were its reads.
 type History = ProofOnly<List<Turn>>
-spec type Turn = sent | chose(Branch) | tried(List<Entry>)
+spec type Turn = sent | passed_over | chose(Branch) | tried(List<Entry>)
+
+// The turn of a command that has just been logged.
+spec fn RunLog.last_write(self) -> Turn {
+  if @entries.last() is some(entry) and entry.event is :optional_failed(_, _) {
+    :passed_over
+  } else {
+    :sent
+  }
+}
 
 spec data Progress { done: List<Action> = [], left: List<Due> }
 
@@ -43,7 +59,14 @@ spec fn progress(sequence: [Step], history: [Turn]) -> Progress {
 spec fn Progress.after(self, turn: Turn) -> Progress {
   due = @left.first() else return self
   match (due.step, turn) {
-    (:send(command), :sent) => Progress { done: @done + [:write(command)], left: @left[1..] }
+    (:send(command) | :send_optional(command), :sent) => Progress {
+      done: @done + [:write(command)],
+      left: @left[1..],
+    }
+    (:send_optional(command), :passed_over) => Progress {
+      done: @done + [:pass_over(command)],
+      left: @left[1..],
+    }
     (:readback(readback), :chose(branch)) => Progress {
       done: @done + readback.reads() + [:choose(branch.name)],
       left: numbered(branch.steps, due.within + [(due.number, branch.name)], 0) + @left[1..],
@@ -69,7 +92,9 @@ spec fn Progress.after(self, turn: Turn) -> Progress {
 // Whether `place` is the first unfinished step's, and the log goes no further than its transfers.
 spec fn Progress.stopped_at(self, place: Place, log: RunLog) -> Bool {
   @left.first() is some(due) and place.is_of(due) and match due.step {
-    :send(command) | :send_optional(command) => log.is_partway(@done, [:write(command)])
+    :send(command) => log.is_partway(@done, [:write(command)])
+    :send_optional(command) =>
+      log.is_partway(@done, [:write(command)]) or log.is_partway(@done, [:pass_over(command)])
     :readback(readback) => log.is_partway(@done, readback.reads())
     :wait(wait) => log.is_partway_through(@done, wait)
   }

@@ -60,13 +60,14 @@ spec fn RunLog.ends_with(self, event: Event) -> Bool {
   @entries.last() is some(entry) and entry.event == event
 }
 
-// Whether this run has sent a sleep-out that no reset or sleep-in has undone.
+// Whether this run has sent a sleep-out that no reset or sleep-in, even a failed one, has undone.
 spec fn was_woken() -> Bool {
   writes_made().filter(changes_power).last() is some(write) and write.code == sleep_out_code
 }
 
 spec fn changes_power(write: Write) -> Bool {
-  write.was_sent
-    and write.parameters.is_empty()
-    and (write.code == reset_code or write.code == sleep_in_code or write.code == sleep_out_code)
+  write.parameters.is_empty()
+    and (write.code == reset_code
+      or write.code == sleep_in_code
+      or (write.was_sent and write.code == sleep_out_code))
 }
