@@ -49,8 +49,8 @@ pub fn Runner.run<E>(edit self, sequence: scope fn() -> List<Step> fails E) fail
   // The list has just the writes that the driver said had failed, but for one that stopped the run.
   // `run_steps` claims that each listed command has the mark, and that the one that stopped it
   // hasn't.
-  claim if fails Stopped { reason: :write_failed(command, _), .. } {
-    failures() == @log.listed_failures() + [failure_of(command)]
+  claim if fails Stopped { reason, .. } {
+    failures() == @log.listed_failures() + failure_in(reason)
   } else {
     failures() == @log.listed_failures()
   }
@@ -377,6 +377,8 @@ fn Runner.poll(edit self, wait: Wait) -> List<u8> fails Reason {
 }
 
 fn Runner.send(edit self, command: Command, is_optional: Bool) fails Reason {
+  spec done = (old self).log.actions()
+
   claim before PanelBus.write(code, parameters) {
     code == command.code
       and parameters == command.parameters
@@ -399,6 +401,10 @@ fn Runner.send(edit self, command: Command, is_optional: Bool) fails Reason {
 
   claim before PanelBus.write(_, _) { is_at_start_time() }
   claim @log.has_gained((old self).log, write_event(command, is_optional))
+  claim if fails {
+    @log.is_partway(done, [:write(command)])
+      or (is_optional and @log.is_partway(done, [:pass_over(command)]))
+  }
 
   started = @pacer.wait() else fail :interrupted
   answer = PanelBus.write(command.code, command.parameters)
@@ -427,6 +433,8 @@ fn Runner.send(edit self, command: Command, is_optional: Bool) fails Reason {
 }
 
 fn Runner.read(edit self, register: Register) -> List<u8> fails Reason {
+  spec done = (old self).log.actions()
+
   claim before PanelBus.read(address, size) {
     address == register.address
       and size == register.size
@@ -452,6 +460,7 @@ fn Runner.read(edit self, register: Register) -> List<u8> fails Reason {
   claim if fails reason { reason.is_about_reading([register]) }
   claim before PanelBus.read(_, _) { is_at_start_time() }
   claim @log.has_gained((old self).log, read_event(register))
+  claim @log.actions() == done + [:read(register)] or (fails and @log.actions() == done)
 
   // A sleeping panel can answer with anything, which could then match the wrong variant.
   if not @is_awake { fail :asleep(register) }
