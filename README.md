@@ -1,5 +1,5 @@
 # panel_init
-A Stet package that brings up a small display panel. It sends an init sequence, reads the panel's ID registers after sleep-out, and runs the variant for that revision. It can wait until the panel says that it's ready, and reset one that's stuck. It never sends a command before the last one's delay has elapsed. It logs each command with its time, and says where and why a bring-up stopped.
+A Stet package that brings up a small display panel. It sends an init sequence, reads the panel's ID registers after sleep-out, and runs the variant for that revision. It can wait until the panel says that it's ready, and reset one that's stuck. It can go on past a command that only some panels acknowledge. It never sends a command before the last one's delay has elapsed. It logs each command with its time, and says where and why a bring-up stopped.
 
 Add it to a program with `stet add DIR acme/panel_init`, where DIR is this folder. Then write `may use Clock, Timer` below its entry in package.stet.
 
@@ -64,11 +64,11 @@ A run that stops fails with `Stopped { place, reason }`, which prints as in `sto
 ## Steps
 | Step | What it does |
 |-|-|
-| `command(code, parameters, delay)` | Writes a command. The delay runs from the end of its transfer to the start of the next one. |
-| `reset(delay)`, `sleep_in(delay)`, `sleep_out(delay)` | Write 0x01, 0x10 and 0x11 with no parameters. Registers can only be read after a sleep-out that no reset or sleep-in has undone. |
+| `command(code, parameters, delay, optional)` | Writes a command. The delay runs from the end of its transfer to the start of the next one. A failure stops the run, unless you pass `optional: true`. |
+| `reset(delay)`, `sleep_in(delay)`, `sleep_out(delay)` | Write 0x01, 0x10 and 0x11 with no parameters, and take `optional: true` too. Registers can only be read after a sleep-out that no reset or sleep-in has undone. |
 | `by_id(registers, variants)` | Reads the registers, joins their bytes in order, and runs the first variant whose value agrees with them in every bit of its mask. A mask of all zeros matches everything. Any other mask, and its value, must be as long as the ID, or this fails with `BadVariant`. |
 | `readback(registers, choose)` | Does the same with your own function, for what a mask can't say. It takes the bytes, and returns a named `Branch` of steps, or none to stop. It may use your ports, but it can't block. |
-| `wait_until(register, mask, value, interval, limit, recovery, retries)` | Reads the register until an answer matches, by the same rule as for variants. A mask or a value of the wrong length fails with `BadWait`. `recovery` and `retries` are optional. |
+| `wait_until(register, mask, value, interval, limit, recovery, retries)` | Reads the register until an answer matches, by the same rule as for variants. A mask or a value of the wrong length fails with `BadWait`. `recovery` and `retries` can be left out. |
 
 A variant's steps may include waits and more readbacks. Once they're done, the sequence goes on with the step after the readback.
 
@@ -112,8 +112,32 @@ A panel that needs one reset gives this log:
 - With none left, the run stops with `:not_ready(NotReady { register, answer, mask, value })`, which prints as in `stopped at step 2: status (0x0a) is [08], wanted [80] under mask [80]`.
 - A read that goes wrong, a deadline or a cancel stops the run, and starts no recovery.
 
+## Optional commands
+Mark a command `optional: true` if only some panels acknowledge it, as with a vendor's unlock. That works in a sequence, a variant or a recovery.
+
+```stet
+import acme/panel_init { Step, command, sleep_out }
+
+fn unlocking_sequence() -> List<Step> {
+  [sleep_out(120ms), command(0xb9, [0xff, 0x83], optional: true), command(0x29)]
+}
+```
+
+On a panel that refuses it, the run succeeds with this log:
+
+```
+    0.000 ms  write 0x11
+  120.000 ms  write 0xb9 [ff 83] failed (optional): no acknowledgment
+  120.000 ms  write 0x29
+```
+
+- After a run, whether it succeeded or stopped, `runner.log.failed_optional_commands()` returns the optional commands that the driver said had failed, in order and with repeats. A malformed answer counts as a failure.
+- A failed command isn't tried again. It may have reached the panel, so it still gets its delay.
+- For the same reason, no register is read after a failed reset or sleep-in until a sleep-out has been sent. A failed sleep-out doesn't count.
+- A deadline or a cancel still stops the run. An optional command whose transfer it cuts short is logged as plain `failed`, and isn't listed. That takes a driver that answers `:canceled` when it's interrupted, since one that answers `:failed` is believed.
+
 ## Testing a sequence
-Your tests can import `FakePanel`, which answers reads from a map and records each transfer. panel_init.fakes describes how to make it slow or faulty. This tests the sequence above:
+Your tests can import `FakePanel`, which answers reads from a map and records each transfer. panel_init.fakes describes how to make it slow or faulty. This tests the first sequence above:
 
 ```stet
 import acme/panel_init { FakePanel }
@@ -131,10 +155,10 @@ test "revision B gets its gamma table" with PanelBus = rev_b_panel() {
 }
 ```
 
-To test a wait, give a register several answers, as in `FakePanel { answers: Map.of_pairs([(0x0a, [[0x00], [0x00], [0x9c]])]) }`. Each read gets the next, and the last repeats.
+To test a wait, give a register several answers, as in `FakePanel { answers: Map.of_pairs([(0x0a, [[0x00], [0x00], [0x9c]])]) }`. Each read gets the next, and the last repeats. To test an optional command, have the panel refuse its code, as in `FakePanel { refused_codes: [0xb9] }`.
 
 ## What's proved
-- A step holds just what you wrote: the code, all of the parameters, the exact delay, every register, and each of a wait's settings.
+- A step holds just what you wrote: the code, all of the parameters, the exact delay, whether it's optional, every register, and each of a wait's settings.
 - A runner starts no write or read until the clock shows that the delay of each of its earlier ones has elapsed. That includes one in a wait or a recovery, one that failed, and one from an earlier run. Since the clock rounds down, it also sleeps for the whole delay, or else waits a microsecond longer.
 - Unless a cancel or a deadline cut a pause short, the clock shows that every delay has elapsed by the time that a run returns or fails, even one that an earlier run left.
 - A run that succeeds has taken every step once and in order, with a chosen branch's steps before the rest, and has sent nothing else. Only a wait is tried again, after all of its recovery steps.
@@ -148,9 +172,11 @@ To test a wait, give a register several answers, as in `FakePanel { answers: Map
 - A wait only recovers when it has run out, and no more often than its retries allow each time that it's reached. Each recovery is logged with its number. A run only stops as `not_ready` once the wait has had them all, and then gives its register, last answer, mask and value.
 - Within a try, no read starts until the clock has shown that the interval has passed since the one before ended.
 - A read that returns too few bytes fails the run with that register and the bytes that came.
-- After a failed transfer, a read of the wrong length, an unknown ID or a wait that ran out for good, the run sends nothing more, and doesn't succeed.
+- After a failed transfer, a read of the wrong length, an unknown ID or a wait that ran out for good, the run sends nothing more, and doesn't succeed. The one exception is a command that you marked optional, and that the driver said had failed or gave a malformed answer for.
+- A run only stops at an optional command if it's interrupted.
+- Whether a run succeeds or stops, `failed_optional_commands` has each optional command that the driver said had failed in it, in order and with repeats, and nothing else. The log has the driver's description of each.
 - A run only stops for something that happened, and gives that as its reason. Its place is that of the first step that it didn't finish, and any command or register that the reason names is that step's.
-- A run reads no register unless it has sent a sleep-out that no reset or sleep-in has undone.
+- A run reads no register unless it has sent a sleep-out that no reset or sleep-in has undone, even one that failed.
 - Whether a run succeeds or stops, its log has each of its writes and reads, in order, and no others. Each has its outcome, and the time that the clock showed just before it started.
 
 ### Where the proofs stop
@@ -161,7 +187,7 @@ To test a wait, give a register several answers, as in `FakePanel { answers: Map
 - They don't say that a run ends, or that it never panics.
 
 ## What's only tested
-Those handovers, that a good run finishes and waits no longer than it has to, that it waits for an earlier run's delay before it calls your sequence function, that an interrupted interval isn't owed, that a deadline starts no recovery, the time of a `chose` or `recovery` entry, `RunLog.variants`, the wording of logs and stops, and the fake panel.
+Those handovers, that a good run finishes and waits no longer than it has to, that it waits for an earlier run's delay before it calls your sequence function, that an interrupted interval isn't owed, that a deadline starts no recovery, that a deadline stops the run when the driver reports it as an optional command's failure, the time of a `chose` or `recovery` entry, `RunLog.variants`, the wording of logs and stops, and the fake panel.
 
 The tests compare generated sequences with a plain model, and measure the gaps at a fake panel under deadlines, cancels and bus faults. They also try a clock that rounds, long tables, long waits and deeply nested readbacks. `stet test --scripts` runs a million commands on the real clock. It also checks that the compiler refuses a readback that uses the bus, a copy of a runner and an edit to its log. Nothing has been tried on real hardware.
 
