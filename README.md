@@ -158,36 +158,54 @@ test "revision B gets its gamma table" with PanelBus = rev_b_panel() {
 To test a wait, give a register several answers, as in `FakePanel { answers: Map.of_pairs([(0x0a, [[0x00], [0x00], [0x9c]])]) }`. Each read gets the next, and the last repeats. To test an optional command, have the panel refuse its code, as in `FakePanel { refused_codes: [0xb9] }`.
 
 ## What's proved
-- A step holds just what you wrote: the code, all of the parameters, the exact delay, whether it's optional, every register, and each of a wait's settings.
-- A runner starts no write or read until the clock shows that the delay of each of its earlier ones has elapsed. That includes one in a wait or a recovery, one that failed, and one from an earlier run. Since the clock rounds down, it also sleeps for the whole delay, or else waits a microsecond longer.
-- Unless a cancel or a deadline cut a pause short, the clock shows that every delay has elapsed by the time that a run returns or fails, even one that an earlier run left.
-- A run that succeeds has taken every step once and in order, with a chosen branch's steps before the rest, and has sent nothing else. Only a wait is tried again, after all of its recovery steps.
-- A readback's choice is made after every register has been read in full, from their bytes joined in order.
-- Before each choice, the run waits on the bus or the timer, which is where a deadline or a cancel can stop it.
+Below, a transfer is a write or a read, and a run is interrupted by a deadline or a cancel.
+
+**Steps**
+- A step holds just what you wrote: the code, the parameters, the delay, whether it's optional, the registers, and a wait's settings.
+- A run that succeeds has taken every step once and in order, with a chosen variant's steps before the rest, and has sent nothing else. Only a wait is tried again, after all of its recovery steps.
+- A run only reads a register after it has sent a sleep-out. A reset or a sleep-in undoes that, even if it failed. Their codes only count with no parameters, so `command(0x10, [0x00])` isn't a sleep-in.
+
+**Delays**
+- A runner starts no transfer until the delay of each of its earlier ones has elapsed. That includes one that failed, and one from an earlier run. The clock's rounding can't shorten a delay.
+- Unless a run is interrupted, every delay has elapsed by the time that it returns or fails.
+
+**Variants**
+- A readback chooses only after it has read every register in full, from their bytes joined in order.
 - Matching is exact in every bit of the mask, and a mask of all zeros matches everything.
-- The function that `by_id` writes for its step picks the first variant that matches, with all of its steps, and picks none only if none matches. `by_id` fails just when a variant has a mask that isn't all zeros, and that mask or its value isn't as long as the ID.
-- `wait_until` fails just when its mask isn't all zeros, and that mask or its value isn't as long as the register.
+- `by_id` picks the first variant that matches, with all of its steps. It picks none only if none matches.
+- `by_id` and `wait_until` fail just when a mask isn't all zeros, and that mask or its value has the wrong length.
+- Every readback uses the bus or the timer before it chooses, so a deadline or a cancel has a chance to stop it.
+
+**Waits**
 - A run never goes past a wait unless that wait's last read matched.
-- A wait only runs out when a read doesn't match, and the log shows that it started at least the limit after that try's first. A try ends at the first read that matches or runs out.
-- A wait only recovers when it has run out, and no more often than its retries allow each time that it's reached. Each recovery is logged with its number. A run only stops as `not_ready` once the wait has had them all, and then gives its register, last answer, mask and value.
-- Within a try, no read starts until the clock has shown that the interval has passed since the one before ended.
-- A read that returns too few bytes fails the run with that register and the bytes that came.
-- After a failed transfer, a read of the wrong length, an unknown ID or a wait that ran out for good, the run sends nothing more, and doesn't succeed. The one exception is a command that you marked optional, and that the driver said had failed or gave a malformed answer for.
+- A wait reads until an answer matches or it runs out, and leaves its interval between those reads.
+- It runs out at the first read that doesn't match and, by the log's times, started at or after the limit.
+- It only recovers when it has run out, and no more often than its retries allow each time that it's reached. Each recovery is logged with its number.
+- A run only stops as `not_ready` when the wait has run out with no retry left. The stop has the register, the last answer, the mask and the value.
+
+**Stops**
+- A read that returns too few bytes stops the run, with that register and the bytes that came.
+- After a failed transfer, a read of the wrong length, an unknown ID or a wait's last try running out, the run sends nothing more, and doesn't succeed. The one exception is a failed command that you marked optional.
 - A run only stops at an optional command if it's interrupted.
-- Whether a run succeeds or stops, `failed_optional_commands` has each optional command that the driver said had failed in it, in order and with repeats, and nothing else. The log has the driver's description of each.
-- A run only stops for something that happened, and gives that as its reason. Its place is that of the first step that it didn't finish, and any command or register that the reason names is that step's.
-- A run reads no register unless it has sent a sleep-out that no reset or sleep-in has undone, even one that failed.
-- Whether a run succeeds or stops, its log has each of its writes and reads, in order, and no others. Each has its outcome, and the time that the clock showed just before it started.
+- A run only stops for something that happened, and gives that as its reason. The stop names the first step that wasn't finished, and any command or register in its reason is that step's.
+
+**The log,** whether a run succeeds or stops
+- It has each of the run's transfers in order, with its outcome and the time that it started, and no others. If the run was interrupted, the last may be a failed one that never reached your driver.
+- `failed_optional_commands` has each optional command that the driver said had failed in that run, in order and with repeats, and nothing else. The log has the driver's description of each.
 
 ### Where the proofs stop
-- A claim can't call a function that a step or a caller supplies. So three handovers, of one line each, are only tested: `run` passes on the list that your sequence function returns, `by_id` puts its function in the step, and `Readback.ask` passes the ID to a readback's function and takes its answer. For the same reason, it's only tested that each of those functions is called just once.
-- They cover what the runner sends, and not code of yours that uses the bus itself. They assume that your functions keep off the bus. If you add the package as above, the compiler only checks that of a readback's function. If you copy its files into your own package, it checks your sequence function too.
+- They assume that your sequence function and your readbacks' functions keep off the bus. If you add the package as above, the compiler only checks that of a readback's function. If you copy its files into your own package, it checks both.
+- They believe the clock, the timer and your driver. A driver that answers `:timed_out` or `:canceled` counts as an interruption, so have it answer `:failed` for a timeout of its own.
+- They can't follow a call of a function that you or a step supplies. So it's only tested that `run` takes the list that your sequence function returns, that `by_id` puts its own function in the step, that a readback's function is given the ID and its answer is used, and that each function is called just once.
 - What they say of a stop doesn't cover a failure of your sequence function, which `run` just passes on.
-- They believe the clock and the timer, and your driver when it says that a transfer is over.
 - They don't say that a run ends, or that it never panics.
 
 ## What's only tested
-Those handovers, that a good run finishes and waits no longer than it has to, that it waits for an earlier run's delay before it calls your sequence function, that an interrupted interval isn't owed, that a deadline starts no recovery, that a deadline stops the run when the driver reports it as an optional command's failure, the time of a `chose` or `recovery` entry, `RunLog.variants`, the wording of logs and stops, and the fake panel.
+- A deadline or a cancel stops the run and starts no recovery, even if the driver reports it as an optional command's failure. It's only proved that the run stops when the driver says that a transfer was interrupted.
+- A good run finishes, and waits no longer than it has to. An interrupted interval isn't owed.
+- A run waits for an earlier run's delay before it calls your sequence function.
+- A stop for a failed transfer has the right description from the driver.
+- The time of a `chose` or `recovery` entry, `RunLog.variants`, the wording of logs and stops, and the fake panel.
 
 The tests compare generated sequences with a plain model, and measure the gaps at a fake panel under deadlines, cancels and bus faults. They also try a clock that rounds, long tables, long waits and deeply nested readbacks. `stet test --scripts` runs a million commands on the real clock. It also checks that the compiler refuses a readback that uses the bus, a copy of a runner and an edit to its log. Nothing has been tried on real hardware.
 
