@@ -23,3 +23,22 @@ Each of these fits README.md and NOTES.md, but could hurt a user. The worst is f
 
 ### What's called proved
 I read each sentence against its claims, and made three slips in a copy of the code. Starting a delay before its transfer was refused. The other two left all 131 claims proved, and only the tests caught them: ignoring a deadline or a cancel during a command's delay, and dropping the description of a malformed write from its stop. README.md now says that those are only tested.
+
+## 2027-01-07, a second look (d447234)
+**No bug found.**
+
+### What I tried
+All of it was from a separate program, and in places that the review above didn't look.
+- A model of NOTES.md in Python, against 30,000 generated sequences of nested variants, readbacks, waits, recoveries and optional commands. Each ran three times on one runner, on a simulated clock, with deadlines and with slow, failed, malformed, short and long transfers. All 90,000 runs agreed in every transfer's time, log line, stop and list.
+- Readbacks that capture a loop's values, and the same readback twice in a sequence. The compiler refused a step that's kept past its run, and a readback that reaches the bus through another port.
+- A power-down in `as_cleanup` after a cancel, and a retry by `backoff`. Both waited for the delay that was owed. After a driver's panic inside `tasks.isolated`, another runner still worked.
+- 1,500,000 runs on one runner, which took 4 s and no more memory than 1,500. A wait with no limit logs every read, and used 20 MB after 137,000 of them.
+- README.md's wait, which gave the log that it shows, the fake panel with 30,000 answers, and a caller built as a Python library.
+
+### More gaps for the owner to decide
+Each of these fits README.md and NOTES.md, but could hurt a user. The worst is first.
+1. **A recovery's reset can wipe the panel's setup, and the run still succeeds.** Put README.md's `booster` wait after a choice, as in `[sleep_out(120ms), by_id(…), booster, command(0x29)]`, on a panel that needs one reset. Rev B's gamma table is sent before the reset and never again, the display is turned on, and `variants()` says `rev B`. The demo repeats its whole setup in the recovery, but README.md, which callers will copy, doesn't say to.
+2. **A stop can hide that a delay is still owed.** With `[sleep_out(120ms)]`, a panel that refuses 0x11 and a deadline at 10 ms, the run fails at 10 ms with `couldn't write 0x11: no acknowledgment`. Neither the stop nor the log shows the deadline. So a caller who takes "unless a run is interrupted" to mean the reason `interrupted` will use the bus 110 ms early. A short read hides a deadline in the same way. The same runner's next run does wait.
+3. **A panel that's still waking gets the default variant.** With `sleep_out(100ms)` and README.md's variants, a rev B fake that needs 120 ms answers [00 00], gets the gamma table of `other`, and the run succeeds. That's the spec's rule for a mask of all zeros, but README.md's first example ends with such a variant and gives no warning.
+4. **A driver's description can pass for a line of the log.** If an optional command fails with `nak`, a line break and `    9.000 ms  write 0x29`, the printed log shows a write that never happened. The entries and the list are right.
+5. **Steps have to be built inside the function that `run` calls.** `runner.run(() => steps)` doesn't compile if `steps` was made earlier, even if it has only commands, and the error speaks of later functions and scopes. README.md doesn't mention this.
