@@ -1,0 +1,40 @@
+#!/bin/sh
+# Tests the wait that README.md shows, since callers copy it. It runs in the package's folder.
+set -eu
+
+mkdir -p tmp
+trap 'rm -f tmp/readme.stet tmp/readme.tests' EXIT
+
+# Prints the block of code in README.md that has this text.
+block_with() {
+  awk -v text="$1" '
+    /^```/ { if (is_open && index(block, text)) printf "%s", block; is_open = !is_open; block = ""; next }
+    { block = block $0 "\n" }' README.md
+}
+
+block_with 'fn booster_sequence' | sed 's|acme/||' > tmp/readme.stet
+
+cat > tmp/readme.tests <<'END'
+import panel_init { FakePanel, PanelBus, Request, Runner }
+import sim
+
+with PanelBus = FakePanel { registers: Map.of_pairs([(0x04, [0x38, 0x21])]), wake_time: 120ms }
+
+fn times_of(request: Request) -> List<Int> {
+  PanelBus.transfers
+    .filter(transfer => transfer.request == request)
+    .map(transfer => (transfer.started - PanelBus.transfers[0].started).ms())
+}
+
+test "README: a panel that needs one reset gets its gamma table again" {
+  sim.set_max_delay(0ms)
+  PanelBus.answers[0x0a] = [[0x00], [0x00], [0x9c]]
+  var runner = Runner.new()
+  runner.run(booster_sequence)
+  expect times_of(:write(0xe0, [0x0d, 0x2e])) == [120, 265]
+  expect times_of(:write(0x01, [])) == [140] and times_of(:write(0x29, [])) == [275]
+  expect runner.log.variants() == ["rev B", "rev B"]
+}
+END
+
+stet test tmp/readme.tests --only README
