@@ -35,6 +35,30 @@ test "README: a panel that needs one reset gets its gamma table again" {
   expect times_of(:write(0x01, [])) == [140] and times_of(:write(0x29, [])) == [275]
   expect runner.log.variants() == ["rev B", "rev B"]
 }
+
+// How many reads find the booster off.
+type Misses = Size where it <= 20
+
+test "README: the display is only turned on with all that was sent before a reset sent again" (
+  misses: Misses,
+) {
+  PanelBus.answers[0x0a] = List<List<u8>>.filled(misses, [0x00]) + [[0x9c]]
+  var runner = Runner.new()
+  runner.run(booster_sequence) catch panel_init.Stopped { reason: :not_ready(_), .. } {}
+
+  // An example with nothing to lose would show a caller nothing.
+  expect not runner.log.variants().is_empty()
+
+  var sent = List<Request>(), since_reset = List<Request>()
+  for request in PanelBus.requests() {
+    match request {
+      :write(0x01, []) => since_reset.clear()
+      :write(0x29, _) => expect sent.all(setting => since_reset.has(setting))
+      :write(_, _) => { sent.push(request); since_reset.push(request) }
+      :read(_, _) => {}
+    }
+  }
+}
 END
 
 stet test tmp/readme.tests --only README
