@@ -73,23 +73,33 @@ A run that stops fails with `Stopped { place, reason }`, which prints as in `sto
 A variant's steps may include waits and more readbacks. Once they're done, the sequence goes on with the step after the readback.
 
 ## Waiting for the panel
-This waits for the booster, and resets the panel up to twice if it doesn't start:
+This waits for the booster, and resets the panel up to twice if it doesn't start. **A recovery sends just its own steps.** The runner doesn't repeat anything that came before the wait, so a recovery that resets the panel has to send its setup again:
 
 ```stet
-import acme/panel_init { Register, Step, command, reset, sleep_out, wait_until }
+import acme/panel_init { Register, Step, Variant, by_id, command, reset, sleep_out, wait_until }
 
 fn booster_sequence() -> List<Step> {
+  id = Register { name: "ID", address: 0x04, size: 2 }
+  rev_b = Variant {
+    name: "rev B",
+    mask: [0xff, 0xf0],
+    value: [0x38, 0x20],
+    steps: [command(0xe0, [0x0d, 0x2e], delay: 10ms)],
+  }
+
+  // A reset clears the panel's settings, so put all that comes before the wait in here.
+  setup: List<Step> = [sleep_out(120ms), by_id([id], [rev_b])]
   booster = wait_until(
     Register { name: "status", address: 0x0a },
     mask: [0x80],
     value: [0x80],
     interval: 10ms,
     limit: 10ms,
-    recovery: [reset(5ms), sleep_out(120ms)],
+    recovery: [reset(5ms)] + setup,
     retries: 2,
   )
 
-  [sleep_out(120ms), booster, command(0x29)]
+  setup + [booster, command(0x29)]
 }
 ```
 
@@ -97,13 +107,19 @@ A panel that needs one reset gives this log:
 
 ```
     0.000 ms  write 0x11
-  120.000 ms  read status (0x0a) [00]
+  120.000 ms  read ID (0x04) [38 21]
+  120.000 ms  chose rev B
+  120.000 ms  write 0xe0 [0d 2e]
   130.000 ms  read status (0x0a) [00]
-  130.000 ms  recovery 1 of 2
-  130.000 ms  write 0x01
-  135.000 ms  write 0x11
-  255.000 ms  read status (0x0a) [9c]
-  255.000 ms  write 0x29
+  140.000 ms  read status (0x0a) [00]
+  140.000 ms  recovery 1 of 2
+  140.000 ms  write 0x01
+  145.000 ms  write 0x11
+  265.000 ms  read ID (0x04) [38 21]
+  265.000 ms  chose rev B
+  265.000 ms  write 0xe0 [0d 2e]
+  275.000 ms  read status (0x0a) [9c]
+  275.000 ms  write 0x29
 ```
 
 - Between reads, it leaves the interval or the register's delay, whichever is longer. After the last one, only the delay is owed.
@@ -207,7 +223,7 @@ Below, a transfer is a write or a read, and a run is interrupted by a deadline o
 - A stop for a failed transfer has the right description from the driver.
 - The time of a `chose` or `recovery` entry, `RunLog.variants`, the wording of logs and stops, and the fake panel.
 
-The tests compare generated sequences with a plain model, and measure the gaps at a fake panel under deadlines, cancels and bus faults. They also try a clock that rounds, long tables, long waits and deeply nested readbacks. `stet test --scripts` runs a million commands on the real clock. It also checks that the compiler refuses a readback that uses the bus, a copy of a runner and an edit to its log. Nothing has been tried on real hardware.
+The tests compare generated sequences with a plain model, and measure the gaps at a fake panel under deadlines, cancels and bus faults. They also try a clock that rounds, long tables, long waits and deeply nested readbacks. `stet test --scripts` runs a million commands on the real clock, and this page's example of a wait. It also checks that the compiler refuses a readback that uses the bus, a copy of a runner and an edit to its log. Nothing has been tried on real hardware.
 
 ## What's checked at run time
 A negative delay, limit or number of retries, an interval of zero or less, or a register of size 0 is a caller's mistake, which is checked where the value is made, and panics. So does `by_id`, if its registers' sizes add up to more than an Int holds.

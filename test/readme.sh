@@ -3,7 +3,7 @@
 set -eu
 
 mkdir -p tmp
-trap 'rm -f tmp/readme.stet tmp/readme.tests' EXIT
+trap 'rm -f tmp/readme.stet tmp/readme.tests tmp/readme.log' EXIT
 
 # Prints the block of code in README.md that has this text.
 block_with() {
@@ -13,10 +13,13 @@ block_with() {
 }
 
 block_with 'fn booster_sequence' | sed 's|acme/||' > tmp/readme.stet
+block_with 'ms  recovery 1 of' > tmp/readme.log
 
 cat > tmp/readme.tests <<'END'
 import panel_init { FakePanel, PanelBus, Request, Runner }
 import sim
+
+const shown_log: Str = embed "readme.log"
 
 with PanelBus = FakePanel { registers: Map.of_pairs([(0x04, [0x38, 0x21])]), wake_time: 120ms }
 
@@ -34,6 +37,7 @@ test "README: a panel that needs one reset gets its gamma table again" {
   expect times_of(:write(0xe0, [0x0d, 0x2e])) == [120, 265]
   expect times_of(:write(0x01, [])) == [140] and times_of(:write(0x29, [])) == [275]
   expect runner.log.variants() == ["rev B", "rev B"]
+  expect "{runner.log}\n" == shown_log
 }
 
 // How many reads find the booster off.
