@@ -1,0 +1,82 @@
+// Tells a deadline or a cancel from a failure on the bus, alone and when they come together.
+
+import panel_init {
+  Command, FakePanel, PanelBus, Register, RegisterSize, Runner, Step, Variant, by_id, command,
+  sleep_out,
+}
+import sim
+import tasks
+
+with PanelBus = rev_b_panel()
+
+// It also makes the test's times exact.
+fn rev_b_panel() -> FakePanel {
+  sim.set_max_delay(0ms)
+  FakePanel { registers: Map.of_pairs([(0x04, [0x38, 0x21])]) }
+}
+
+fn unlocking(optional: Bool) -> List<Step> {
+  [sleep_out(120ms), command(0xb9, [0xff, 0x83], 10ms, optional), command(0x29)]
+}
+
+fn choosing(delay: panel_init.Delay = 0s) -> List<Step> {
+  id = Register { name: "ID", address: 0x04, size: 2, delay }
+  steps: List<Step> = [command(0xe0, [0x0d, 0x2e], 10ms)]
+  rev_b = Variant { name: "rev B", mask: [0xff, 0xf0], value: [0x38, 0x20], steps }
+  [sleep_out(120ms), by_id([id], [rev_b]) catch _ { panic("the mask fits") }]
+}
+
+fn outcome(edit runner: Runner, sequence: scope fn() -> List<Step>) -> Text {
+  runner.run(sequence) catch stop { return "{stop}" }
+  "up"
+}
+
+fn lines(runner: Runner) -> List<Text> { runner.log.entries.map(entry => "{entry}") }
+
+// Hangs on every read and every write of 0xb9, and gives up after 5 ms by a time limit of its own.
+type ImpatientBoard { says_canceled: Bool }
+
+ImpatientBoard is PanelBus {
+  fn write(self, code: u8, _parameters: [u8]) -> PanelBus.write {
+    if code != 0xb9 { return :sent }
+    hang()
+    if @says_canceled { :canceled } else { :timed_out }
+  }
+
+  fn read(self, _address: u8, _size: RegisterSize) -> PanelBus.read {
+    hang()
+    if @says_canceled { :canceled } else { :timed_out }
+  }
+}
+
+fn hang() { _ = tasks.limit_waits(5ms, () => Timer.sleep(1h)) }
+
+fn impatient_board() -> ImpatientBoard {
+  sim.set_max_delay(0ms)
+  ImpatientBoard { says_canceled: each(false, true) }
+}
+
+test "an optional command that the driver times out on is logged, listed and passed over"
+    with PanelBus = impatient_board() {
+  var runner = Runner.new()
+  expect outcome(edit runner, () => unlocking(optional: true)) == "up"
+  expect lines(runner) == [
+    "    0.000 ms  write 0x11",
+    "  120.000 ms  write 0xb9 [ff 83] failed (optional): the driver timed out",
+    "  135.000 ms  write 0x29",
+  ]
+  expect runner.log.failed_optional_commands()
+    == [Command { code: 0xb9, parameters: [0xff, 0x83], delay: 10ms }]
+}
+
+test "any other transfer that the driver times out on stops the run as a failure"
+    with PanelBus = impatient_board() {
+  var runner = Runner.new()
+  expect outcome(edit runner, () => unlocking(optional: false))
+    == "stopped at step 2: couldn't write 0xb9 [ff 83]: the driver timed out"
+  expect lines(runner).last() == "  120.000 ms  write 0xb9 [ff 83] failed"
+
+  expect outcome(edit runner, () => choosing())
+    == "stopped at step 2: couldn't read ID (0x04): the driver timed out"
+  expect lines(runner).last() == "  120.000 ms  read ID (0x04) failed"
+}
