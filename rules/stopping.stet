@@ -18,9 +18,8 @@ spec fn RunLog.bears_out(self, reason: Reason, is_awake: Bool) -> Bool {
       @ends_with(:read(register, answer)) and not id_pattern.matches(answer, mask, value)
     :bad_variant(bad) => Readback.ask failed BadVariant(bad)
     :bad_wait(bad) => Readback.ask failed BadWait(bad)
+    // A driver's answer can't show this, since it may have run out of a time of its own.
     :interrupted => pacing.was_interrupted()
-      or PanelBus.write returned :timed_out | :canceled
-      or PanelBus.read returned :timed_out | :canceled
   }
 }
 
