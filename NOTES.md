@@ -29,6 +29,7 @@ The ticket for optional commands says that after one fails, the run goes on "as 
 - Bits of a value that are outside its mask are ignored.
 - The codes 0x01, 0x10 and 0x11 only mean reset, sleep-in and sleep-out when they have no parameters.
 - The runner never retries a transfer that failed, and sets no time limit on a transfer or a run. A caller's deadline or cancel stops it as `interrupted`.
+- If the driver answers that it timed out or was canceled, that's a failure unless the run had been interrupted by the time of the answer. Finding that out adds a wait of a microsecond before the delay, which a test's timer rounds up to a millisecond.
 - A transfer that failed or was interrupted is logged as failed, though it may have reached the panel.
 - Each run starts a new log, whose times count from the start of that run.
 - Steps are numbered from 1, and again from 1 in each variant and each recovery.
@@ -46,7 +47,7 @@ The ticket for optional commands says that after one fails, the run goes on "as 
 
 ### Optional commands
 - Any command can be marked optional, in a sequence, a variant or a recovery. One that's sent is logged like any other, with no trace of its mark.
-- If the driver says that one failed, or its answer is malformed, the run waits out its delay and goes on with the next step. The log says `write 0xb9 [ff 83] failed (optional): no acknowledgment`, with the driver's description.
+- If the driver says that one failed or timed out, or its answer is malformed, the run waits out its delay and goes on with the next step. The log says `write 0xb9 [ff 83] failed (optional): no acknowledgment`, with the driver's description.
 - The list of those that failed is in order and has repeats, whether the run succeeded or stopped. Each run starts a new one.
 - An optional sleep-out that failed doesn't wake the panel. An optional reset or sleep-in that failed undoes an earlier sleep-out, just as one that was sent does.
 - A deadline or a cancel stops the run at an optional command as `interrupted`, even if it's the last step. If that cut the transfer short, the command is logged as plain `failed`, and isn't listed. If the driver said that it failed, it's logged and listed as a failed optional command, even if the driver only said so because it was interrupted.

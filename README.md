@@ -147,10 +147,15 @@ On a panel that refuses it, the run succeeds with this log:
   120.000 ms  write 0x29
 ```
 
-- After a run, whether it succeeded or stopped, `runner.log.failed_optional_commands()` returns the optional commands that the driver said had failed, in order and with repeats. A malformed answer counts as a failure.
+- After a run, whether it succeeded or stopped, `runner.log.failed_optional_commands()` returns the optional commands that the driver said had failed, in order and with repeats. A malformed answer or the driver's own timeout counts as a failure.
 - A failed command isn't tried again. It may have reached the panel, so it still gets its delay.
 - For the same reason, no register is read after a failed reset or sleep-in until a sleep-out has been sent. A failed sleep-out doesn't count.
 - A deadline or a cancel still stops the run. An optional command whose transfer it cuts short is logged as plain `failed`, and isn't listed. That takes a driver that answers `:canceled` when it's interrupted, since one that answers `:failed` is believed.
+
+## Timeouts, deadlines and cancels
+The runner sets no time limit. Your driver may have one for a transfer, and you may run under a deadline or cancel the run, which *interrupts* it.
+
+- If your driver answers `:timed_out` or `:canceled` and the run hasn't been interrupted, the transfer failed, with the description `the driver timed out`. An optional command is then passed over as usual.
 
 ## Testing a sequence
 Your tests can import `FakePanel`, which answers reads from a map and records each transfer. panel_init.fakes describes how to make it slow or faulty. This tests the first sequence above:
@@ -211,7 +216,7 @@ Below, a transfer is a write or a read, and a run is interrupted by a deadline o
 
 ### Where the proofs stop
 - They assume that your sequence function and your readbacks' functions keep off the bus. If you add the package as above, the compiler only checks that of a readback's function. If you copy its files into your own package, it checks both.
-- They believe the clock, the timer and your driver. A driver that answers `:timed_out` or `:canceled` counts as an interruption, so have it answer `:failed` for a timeout of its own.
+- They believe the clock, the timer and your driver. A run counts as interrupted when the timer says so.
 - They can't follow a call of a function that you or a step supplies. So it's only tested that `run` takes the list that your sequence function returns, that `by_id` puts its own function in the step, that a readback's function is given the ID and its answer is used, and that each function is called just once.
 - What they say of a stop doesn't cover a failure of your sequence function, which `run` just passes on.
 - They don't say that a run ends, or that it never panics.

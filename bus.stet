@@ -4,6 +4,7 @@ part of panel_init
 
 // A board's driver provides this. An operation returns once its transfer is over, since the delay
 // before the next one is counted from then. A failure holds the driver's own description of it.
+// `:timed_out` and `:canceled` count as failures too, unless the run itself has been interrupted.
 //
 // The operations aren't marked `writes` and `reads`, because those verbs mean files. A package that
 // calls such an operation can only be added as trusted.
@@ -27,6 +28,33 @@ pub data Command { code: u8, parameters: List<u8> = [], delay: Delay = 0s }
 
 // A read is a command too, so it can have a delay of its own. `name` is for logs and reports.
 pub data Register { name: Text, address: u8, size: RegisterSize = 1, delay: Delay = 0s }
+
+// What came of a transfer. The Text describes the driver's failure.
+type WriteOutcome = sent | failed(Text) | interrupted
+type ReadOutcome = answered(List<u8>) | failed(Text) | interrupted
+
+const malformed_answer: Str = "the driver's answer was malformed"
+const driver_timeout: Str = "the driver timed out"
+
+// An answer doesn't say whose time ran out, so these have to be called as soon as it comes. After
+// the delay, a deadline that came during it would be blamed for the driver's timeout.
+fn write_outcome(take answer: PanelBus.write) -> WriteOutcome {
+  match take answer {
+    :sent => :sent
+    :failed(why) => :failed(why)
+    :malformed => :failed(malformed_answer)
+    :timed_out | :canceled => if is_interrupted() { :interrupted } else { :failed(driver_timeout) }
+  }
+}
+
+fn read_outcome(take answer: PanelBus.read) -> ReadOutcome {
+  match take answer {
+    :answered(bytes) => :answered(bytes)
+    :failed(why) => :failed(why)
+    :malformed => :failed(malformed_answer)
+    :timed_out | :canceled => if is_interrupted() { :interrupted } else { :failed(driver_timeout) }
+  }
+}
 
 // A command that wasn't sent may or may not have reached the panel. So it can put the panel to
 // sleep, but can't be trusted to have woken it.

@@ -11,6 +11,19 @@ pub fn read_clock() -> MonotonicTime {
   Clock.monotonic()
 }
 
+// Returns whether the task has been canceled or is past its deadline. It asks the timer, because
+// `tasks.is_canceled` would need a grant that callers haven't given.
+pub fn is_interrupted() -> Bool {
+  claim if result { was_interrupted() }
+
+  if Timer.sleep(0s) is not :woke { return true }
+
+  // In a test that uses `calls` or `answer_next`, that sleep always wakes. A longer one doesn't,
+  // and ends at once if the interruption came before it.
+  asked = read_clock()
+  Timer.sleep(clock_tick) is not :woke and read_clock() == asked
+}
+
 pub type Pacer { pub readonly ready_at: MonotonicTime }
 
 pub fn Pacer.new() -> Pacer { Pacer { ready_at: MonotonicTime.distant_past() } }

@@ -75,3 +75,30 @@ test "the clock's rounding doesn't shorten a delay that was interrupted" {
   with Clock, Timer = edit time { expect pacer.wait() is not none }
   expect time.nanos - ended >= 5000
 }
+
+// Returns what the task is told after it has slept or worked for 5 ms.
+fn is_interrupted_after(works: Bool) -> Bool {
+  if works { Timer.block_core(5ms) } else { _ = Timer.sleep(5ms) }
+  is_interrupted()
+}
+
+fn expect_only_earlier_interruptions_to_count() {
+  sim.set_max_delay(0ms)
+  (time, works) = (each(4ms, 6ms, 7ms), each(false, true))
+  said = if each(false, true) {
+    tasks.limit_waits(time, () => is_interrupted_after(works))
+  } else {
+    tasks.cancel_when(() => is_interrupted_after(works), () => _ = Timer.sleep(time))
+  }
+
+  expect said == (time < 5ms)
+}
+
+test "a task is told of a deadline or a cancel that has come, and not of one that's about to" {
+  expect_only_earlier_interruptions_to_count()
+}
+
+test "a task is told the same in a test that looks at a port's calls" {
+  expect_only_earlier_interruptions_to_count()
+  expect Timer.sleep called
+}

@@ -5,7 +5,7 @@ pub module
 
 import runs
 import ./id_pattern
-import ./pacing { Pacer, read_clock }
+import ./pacing { Pacer, is_interrupted, read_clock }
 
 part bus, report, steps, variants, waits, wording
 part rules/logging, rules/optional, rules/order, rules/stopping, rules/waiting
@@ -146,7 +146,7 @@ fn Runner.run_steps(edit self, take steps: List<Step>, edit history: History) fa
 
     // The first step that goes wrong ends the loop.
     invariant all_went_well()
-    invariant failures() == @log.listed_failures()
+    invariant unsent_writes() == @log.listed_failures()
     invariant @log.shows_every_transfer() and @log.keeps_every_entry()
     invariant @log.began == old @log.began
     invariant @is_awake == was_woken()
@@ -392,27 +392,37 @@ fn Runner.send(edit self, command: Command, is_optional: Bool) fails Reason {
   claim PanelBus.write.calls.size <= 1
   claim if succeeds {
     PanelBus.write returned :sent
-      or (is_optional and PanelBus.write returned :failed(_) | :malformed)
+      or (is_optional
+        and (PanelBus.write returned :failed(_) | :malformed or is_interrupted returned false))
   }
 
   claim if fails reason {
     if is_optional { reason is :interrupted } else { reason.is_about_writing(command) }
   }
 
+  claim if fails reason { @log.bears_out(reason, @is_awake) }
+
   claim before PanelBus.write(_, _) { is_at_start_time() }
   claim @log.has_gained((old self).log, write_event(command, is_optional))
+  claim if succeeds {
+    if @log.last_write() is :passed_over {
+      is_optional and @log.actions() == done + [:pass_over(command)]
+    } else {
+      @log.last_write() is :sent and @log.actions() == done + [:write(command)]
+    }
+  }
+
   claim if fails {
     @log.is_partway(done, [:write(command)])
       or (is_optional and @log.is_partway(done, [:pass_over(command)]))
   }
 
   started = @pacer.wait() else fail :interrupted
-  answer = PanelBus.write(command.code, command.parameters)
+  answer = write_outcome(PanelBus.write(command.code, command.parameters))
   event: Event = match answer {
     :sent => :wrote(command)
     :failed(why) if is_optional => :optional_failed(command, why)
-    :malformed if is_optional => :optional_failed(command, malformed_answer)
-    :failed(_) | :malformed | :timed_out | :canceled => :write_failed(command)
+    :failed(_) | :interrupted => :write_failed(command)
   }
 
   @log.add(started, event)
@@ -423,12 +433,11 @@ fn Runner.send(edit self, command: Command, is_optional: Bool) fails Reason {
   match answer {
     :sent => if not is_rested { fail :interrupted }
     // A driver may report a deadline or a cancel as its own failure, which mustn't hide it.
-    :failed(_) | :malformed if is_optional => if not is_rested or Timer.sleep(0s) is not :woke {
+    :failed(_) if is_optional => if not is_rested or Timer.sleep(0s) is not :woke {
       fail :interrupted
     }
     :failed(why) => fail :write_failed(command, why)
-    :malformed => fail :write_failed(command, malformed_answer)
-    :timed_out | :canceled => fail :interrupted
+    :interrupted => fail :interrupted
   }
 }
 
@@ -457,7 +466,10 @@ fn Runner.read(edit self, register: Register) -> List<u8> fails Reason {
     }
   }
 
-  claim if fails reason { reason.is_about_reading([register]) }
+  claim if fails reason {
+    reason.is_about_reading([register]) and @log.bears_out(reason, @is_awake)
+  }
+
   claim before PanelBus.read(_, _) { is_at_start_time() }
   claim @log.has_gained((old self).log, read_event(register))
   claim @log.actions() == done + [:read(register)] or (fails and @log.actions() == done)
@@ -466,7 +478,7 @@ fn Runner.read(edit self, register: Register) -> List<u8> fails Reason {
   if not @is_awake { fail :asleep(register) }
 
   started = @pacer.wait() else fail :interrupted
-  answer = PanelBus.read(register.address, register.size)
+  answer = read_outcome(PanelBus.read(register.address, register.size))
   event: Event = if answer is :answered(bytes) {
     :read(register, bytes)
   } else {
@@ -482,12 +494,9 @@ fn Runner.read(edit self, register: Register) -> List<u8> fails Reason {
     :answered(bytes) if bytes.size > register.size => fail :long_read(register, bytes)
     :answered(bytes) => if is_rested { bytes } else { fail :interrupted }
     :failed(why) => fail :read_failed(register, why)
-    :malformed => fail :read_failed(register, malformed_answer)
-    :timed_out | :canceled => fail :interrupted
+    :interrupted => fail :interrupted
   }
 }
-
-const malformed_answer: Str = "the driver's answer was malformed"
 
 // The claims above are written in these terms.
 
@@ -524,7 +533,7 @@ spec fn all_went_well() -> Bool {
     and Runner.send never failed
     and Runner.choose_branch never failed
     and Runner.try_wait never failed
-    and every PanelBus.write returned answer { answer is :sent | :failed(_) | :malformed }
+    and write_outcome never returned :interrupted
 }
 
 spec fn names_any_short_read(reason: Reason) -> Bool {

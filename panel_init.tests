@@ -66,8 +66,8 @@ test "a failed write is logged, and stops the run at its step" {
 
 test "a write with no good answer stops the run" {
   (answer, reason) = each<(PanelBus.write, Reason)>(
-    (:timed_out, :interrupted),
-    (:canceled, :interrupted),
+    (:timed_out, :write_failed(soft_reset(), "the driver timed out")),
+    (:canceled, :write_failed(soft_reset(), "the driver timed out")),
     (:malformed, :write_failed(soft_reset(), "the driver's answer was malformed")),
   )
   PanelBus.write.answer_next(answer)

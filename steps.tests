@@ -39,8 +39,8 @@ test "a read with no good answer stops the run before the next register" {
     (:answered([0, 0x38]), :long_read(maker(), [0, 0x38]), :read(maker(), [0, 0x38])),
     (:failed("parity"), :read_failed(maker(), "parity"), :read_failed(maker())),
     (:malformed, :read_failed(maker(), "the driver's answer was malformed"), :read_failed(maker())),
-    (:timed_out, :interrupted, :read_failed(maker())),
-    (:canceled, :interrupted, :read_failed(maker())),
+    (:timed_out, :read_failed(maker(), "the driver timed out"), :read_failed(maker())),
+    (:canceled, :read_failed(maker(), "the driver timed out"), :read_failed(maker())),
   )
   PanelBus.read.answer_next(answer)
   var runner = Runner.new()

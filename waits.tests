@@ -297,8 +297,8 @@ test "a read with no good answer starts no recovery, even at the limit" {
     (:answered([0x80, 0x80]), :long_read(status(), [0x80, 0x80])),
     (:failed("parity"), :read_failed(status(), "parity")),
     (:malformed, :read_failed(status(), "the driver's answer was malformed")),
-    (:timed_out, :interrupted),
-    (:canceled, :interrupted),
+    (:timed_out, :read_failed(status(), "the driver timed out")),
+    (:canceled, :read_failed(status(), "the driver timed out")),
   )
   PanelBus.read.answer_next(answer)
   setup = Setup { ..recovering(), mask: each<List<u8>>([0x80], []), limit: 0s }

@@ -83,6 +83,8 @@ spec fn write_event(command: Command, is_optional: Bool) -> Event? {
       :optional_failed(command, why)
     some(call) if is_optional and call.result is some(:malformed) =>
       :optional_failed(command, malformed_answer)
+    some(_) if is_optional and is_interrupted returned false =>
+      :optional_failed(command, driver_timeout)
     some(_) => :write_failed(command)
   }
 }

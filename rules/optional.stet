@@ -2,13 +2,18 @@
 
 part of panel_init
 
-// The writes that the driver said had failed. A malformed answer counts, and an interruption
-// doesn't.
+// The writes that the driver said had failed. A malformed answer or its own timeout counts. An
+// interrupted write doesn't, and can only be the last.
 spec fn failures() -> [Write] {
-  PanelBus.write.calls.flat_map(call => if call.result is some(:failed(_) | :malformed) {
-    [Write { code: call.args.code, parameters: call.args.parameters, was_sent: false }]
-  } else {
+  unsent = unsent_writes()
+  if write_outcome returned :interrupted { unsent[..max(unsent.size - 1, 0)] } else { unsent }
+}
+
+spec fn unsent_writes() -> [Write] {
+  PanelBus.write.calls.flat_map(call => if call.result is some(:sent) {
     []
+  } else {
+    [Write { code: call.args.code, parameters: call.args.parameters, was_sent: false }]
   })
 }
 

@@ -6,9 +6,13 @@ part of panel_init
 spec fn RunLog.bears_out(self, reason: Reason, is_awake: Bool) -> Bool {
   match reason {
     :write_failed(command, why) => @ends_with(:write_failed(command))
-      and (PanelBus.write returned :failed(why) or PanelBus.write returned :malformed)
+      and (PanelBus.write returned :failed(why)
+        or PanelBus.write returned :malformed
+        or (PanelBus.write returned :timed_out | :canceled and is_interrupted returned false))
     :read_failed(register, why) => @ends_with(:read_failed(register))
-      and (PanelBus.read returned :failed(why) or PanelBus.read returned :malformed)
+      and (PanelBus.read returned :failed(why)
+        or PanelBus.read returned :malformed
+        or (PanelBus.read returned :timed_out | :canceled and is_interrupted returned false))
     :short_read(register, bytes) =>
       @ends_with(:read(register, bytes)) and bytes.size < register.size
     :long_read(register, bytes) => @ends_with(:read(register, bytes)) and bytes.size > register.size

@@ -60,10 +60,12 @@ test "an optional command that the driver times out on is logged, listed and pas
     with PanelBus = impatient_board() {
   var runner = Runner.new()
   expect outcome(edit runner, () => unlocking(optional: true)) == "up"
+
+  // Asking whose time ran out takes a tick of the clock, which a test's timer rounds up.
   expect lines(runner) == [
     "    0.000 ms  write 0x11",
     "  120.000 ms  write 0xb9 [ff 83] failed (optional): the driver timed out",
-    "  135.000 ms  write 0x29",
+    "  136.000 ms  write 0x29",
   ]
   expect runner.log.failed_optional_commands()
     == [Command { code: 0xb9, parameters: [0xff, 0x83], delay: 10ms }]

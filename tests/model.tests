@@ -43,7 +43,7 @@ data Watch {
 
 // The ID is two registers of one byte each. An ID byte that's none comes back short. The status
 // register gives `statuses` in turn, and then `last_status` for good. Every write of a refused
-// code's byte fails.
+// code's byte fails. If `times_out`, the driver answers each failure as a timeout of its own.
 data Board {
   first: Bits,
   second: Bits?,
@@ -52,6 +52,22 @@ data Board {
   refused: Code?,
   statuses: List<Bits>,
   last_status: Bits,
+  times_out: Bool,
+}
+
+// Stands between the runner and the fake panel.
+type Driver { times_out: Bool }
+
+Driver is PanelBus {
+  fn write(self, code: u8, parameters: [u8]) -> PanelBus.write {
+    answer = PanelBus.write(code, parameters)
+    if @times_out and answer is :failed(_) { :timed_out } else { answer }
+  }
+
+  fn read(self, address: u8, size: panel_init.RegisterSize) -> PanelBus.read {
+    answer = PanelBus.read(address, size)
+    if @times_out and answer is :failed(_) { :timed_out } else { answer }
+  }
 }
 
 fn fake_of(board: Board) -> FakePanel {
@@ -120,7 +136,13 @@ data Model {
 fn Model.transfer(edit self, request: Request, delay: Millis) {
   @requests.push(request)
   @delays.push(delay * 1ms)
-  if @board.failing_transfer is some(position) and position == @requests.size - 1 { fail Cause.bus }
+  if @board.failing_transfer is some(position) and position == @requests.size - 1 { @refuse() }
+}
+
+// A timeout is a failure like any other, but costs a tick, which a test's timer rounds up.
+fn Model.refuse(edit self) {
+  if @board.times_out { @delays[@delays.size - 1] += 1ms }
+  fail Cause.bus
 }
 
 fn Model.write(edit self, code: Code, delay: Millis) {
@@ -128,7 +150,7 @@ fn Model.write(edit self, code: Code, delay: Millis) {
   // didn't.
   if code is :reset | :sleep_in { @is_awake = false }
   @transfer(:write(code.byte, code.parameters.bytes), delay)
-  if @board.refused is some(refused) and refused.byte == code.byte { fail Cause.bus }
+  if @board.refused is some(refused) and refused.byte == code.byte { @refuse() }
   if code is :wake { @is_awake = true }
 }
 
@@ -259,7 +281,10 @@ test "a run of optional commands does what the model says" (
 
 fn expect_the_model(board: Board, items: [Item]) {
   var model = Model { board }, runner = Runner.new(), panel = fake_of(board)
-  outcome = with PanelBus = edit panel { real_outcome(edit runner, items) }
+  outcome = with PanelBus = edit panel {
+    with PanelBus = (Driver { times_out: board.times_out }) { real_outcome(edit runner, items) }
+  }
+
   expect outcome == model.outcome(items)
   expect panel.requests() == model.requests
   expect runner.log.variants() == model.chosen
