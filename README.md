@@ -228,7 +228,7 @@ Below, a transfer is a write or a read, and a run is interrupted by a deadline o
 - A stop for a failed transfer has the right description from the driver.
 - The time of a `chose` or `recovery` entry, `RunLog.variants`, the wording of logs and stops, and the fake panel.
 
-The tests compare generated sequences with a plain model, and measure the gaps at a fake panel under deadlines, cancels and bus faults. They also try a clock that rounds, long tables, long waits and deeply nested readbacks. `stet test --scripts` runs a million commands on the real clock, and this page's example of a wait. It also checks that the compiler refuses a readback that uses the bus, a copy of a runner and an edit to its log. Nothing has been tried on real hardware.
+The tests compare generated sequences with a plain model, and measure the gaps at a fake panel under deadlines, cancels and bus faults. They also try a clock that rounds, long tables, long waits and deeply nested readbacks. `stet test --scripts` runs a million commands on the real clock, and this page's first program and its wait. It also checks that the compiler refuses a readback that uses the bus, a copy of a runner and an edit to its log. Nothing has been tried on real hardware.
 
 ## What's checked at run time
 A negative delay, limit or number of retries, an interval of zero or less, or a register of size 0 is a caller's mistake, which is checked where the value is made, and panics. So does `by_id`, if its registers' sizes add up to more than an Int holds.

@@ -1,9 +1,11 @@
 #!/bin/sh
-# Tests the wait that README.md shows, since callers copy it. It runs in the package's folder.
+# Tests README.md's wait and first program, which callers copy. It runs in the package's folder.
 set -eu
 
 mkdir -p tmp
-trap 'rm -f tmp/readme.stet tmp/readme.tests tmp/readme.log' EXIT
+package=$PWD
+caller=$(mktemp -d)
+trap 'rm -rf "$caller" "$package"/tmp/readme.*' EXIT
 
 # Prints the block of code in README.md that has this text.
 block_with() {
@@ -66,3 +68,12 @@ test "README: the display is only turned on with all that was sent before a rese
 END
 
 stet test tmp/readme.tests --only README
+
+# A new port or wait in the package could make every caller grant it more than README.md says.
+cd "$caller"
+stet new app tool empty > /dev/null
+cd app
+stet add "$package" acme/panel_init > /dev/null
+echo '  may use Clock, Timer' >> package.stet
+(cd "$package" && block_with 'fn main') > src/main.stet
+stet run src/main.stet | grep 'write 0x29'
