@@ -82,3 +82,35 @@ test "any other transfer that the driver times out on stops the run as a failure
     == "stopped at step 2: couldn't read ID (0x04): the driver timed out"
   expect lines(runner).last() == "  120.000 ms  read ID (0x04) failed"
 }
+
+const refused_sleep_out: Str = "stopped at step 1: couldn't write 0x11: no acknowledgment"
+
+test "a stop says so if a deadline cuts short the delay of a refused command" {
+  PanelBus.refused_codes = [0x11]
+  var runner = Runner.new()
+  expect tasks.limit_waits(10ms, () => outcome(edit runner, () => [sleep_out(120ms)]))
+    == "{refused_sleep_out}; interrupted before its delay had elapsed"
+  expect lines(runner) == ["    0.000 ms  write 0x11 failed"]
+  expect Clock.monotonic() - runner.log.began == 10ms
+
+  expect outcome(edit runner, () => [sleep_out(120ms)]) == refused_sleep_out
+  expect PanelBus.gaps()[0] >= 120ms
+  expect Clock.monotonic() - PanelBus.transfers[1].ended == 120ms
+}
+
+test "a stop says so if a cancel cuts short the delay of a short read" {
+  PanelBus.registers[0x04] = [0x38]
+  var runner = Runner.new()
+  expect tasks.cancel_when(
+    () => outcome(edit runner, () => choosing(15ms)),
+    () => _ = Timer.sleep(125ms),
+  )
+    == "stopped at step 2: ID (0x04) returned 1 byte instead of 2; interrupted before its delay had elapsed"
+}
+
+test "a deadline in the delay after the driver's own timeout isn't blamed for it"
+    with PanelBus = impatient_board() {
+  var runner = Runner.new()
+  expect tasks.limit_waits(each(126ms, 130ms), () => outcome(edit runner, () => unlocking(false)))
+    == "stopped at step 2: couldn't write 0xb9 [ff 83]: the driver timed out; interrupted before its delay had elapsed"
+}
