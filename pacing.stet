@@ -79,9 +79,9 @@ pub spec fn Pacer.has_started(self, delay: Duration) -> Bool {
       or any read_clock returned ended { @ready_at >= ended + delay + 1us })
 }
 
-// Whether the clock has been seen to reach `ready_at`, or else a wait was cut short.
+// Whether the clock has been seen to reach `ready_at`.
 pub spec fn Pacer.is_waited_out(self) -> Bool {
-  was_interrupted() or any read_clock returned now { now >= @ready_at }
+  any read_clock returned now { now >= @ready_at }
 }
 
 // Whether any delay that has been started since `earlier` is waited out.

@@ -37,8 +37,13 @@ pub fn Runner.run<E>(edit self, sequence: scope fn() -> List<Step> fails E) fail
   claim before PanelBus.read(_, _) { delays_have_elapsed((old self).pacer.ready_at) }
   claim @pacer.ready_at >= old @pacer.ready_at and is_past_every_delay(@pacer.ready_at)
 
-  // However the run ends, its caller can use the bus at once, unless a wait was interrupted.
-  claim @pacer.is_waited_out()
+  // However the run ends, its caller can use the bus at once, unless it's told of an interruption.
+  // It's only told of one that happened.
+  claim if fails Stopped { reason: :interrupted, .. } | Stopped { was_also_interrupted: true, .. } {
+    pacing.was_interrupted()
+  } else {
+    @pacer.is_waited_out()
+  }
 
   // Nothing is sent after anything has gone wrong, and the run doesn't pass for a success. `send`
   // claims that it fails for every write that wasn't sent, except a failed optional one.
@@ -73,7 +78,11 @@ pub fn Runner.run<E>(edit self, sequence: scope fn() -> List<Step> fails E) fail
   claim Runner.run_steps.calls.size <= 1
   claim if succeeds { Runner.run_steps returned _ }
   claim every Runner.run_steps failed stop {
-    fails Stopped { place: stop.place, reason: stop.reason }
+    fails Stopped {
+      place: stop.place,
+      reason: stop.reason,
+      was_also_interrupted: stop.was_also_interrupted,
+    }
   }
 
   // A run that stops before that hasn't finished its first step.
@@ -129,7 +138,15 @@ fn Runner.run_steps(edit self, take steps: List<Step>, edit history: History) fa
   }
 
   claim @pacer.ready_at >= old @pacer.ready_at and is_past_every_delay(@pacer.ready_at)
-  claim @pacer.leaves_no_new_delay((old self).pacer)
+  claim if fails stop {
+    if stop.was_interrupted() {
+      pacing.was_interrupted()
+    } else {
+      @pacer.leaves_no_new_delay((old self).pacer)
+    }
+  }
+
+  claim if succeeds { @pacer.leaves_no_new_delay((old self).pacer) }
   claim if succeeds { all_went_well() and failures() == @log.listed_failures() }
   claim if fails stop {
     failures() == @log.listed_failures() + failure_in(stop.reason)
@@ -200,7 +217,7 @@ fn Runner.choose_branch(edit self, readback: Readback, edit history: History) ->
 
   claim before PanelBus.read(_, _) { (old self).may_read() }
   claim @pacer.ready_at >= old @pacer.ready_at and is_past_every_delay(@pacer.ready_at)
-  claim @pacer.leaves_no_new_delay((old self).pacer)
+  claim if succeeds { @pacer.leaves_no_new_delay((old self).pacer) }
   claim if succeeds { reads_were_whole() }
   claim if fails reason {
     names_any_short_read(reason) and @log.bears_out(reason, @is_awake)
@@ -237,7 +254,7 @@ fn Runner.read_id(edit self, registers: [Register]) -> List<u8> fails Reason {
 
   claim before PanelBus.read(_, _) { (old self).may_read() }
   claim @pacer.ready_at >= old @pacer.ready_at and is_past_every_delay(@pacer.ready_at)
-  claim @pacer.leaves_no_new_delay((old self).pacer)
+  claim if succeeds { @pacer.leaves_no_new_delay((old self).pacer) }
   claim if succeeds { reads_were_whole() }
   claim if fails reason {
     names_any_short_read(reason) and @log.bears_out(reason, @is_awake)
@@ -297,7 +314,7 @@ fn Runner.try_wait(edit self, wait: Wait, recoveries: Retries, edit history: His
 
   claim before PanelBus.read(_, _) { (old self).may_read() }
   claim @pacer.ready_at >= old @pacer.ready_at and is_past_every_delay(@pacer.ready_at)
-  claim @pacer.leaves_no_new_delay((old self).pacer)
+  claim if succeeds { @pacer.leaves_no_new_delay((old self).pacer) }
   claim if succeeds { reads_were_whole() }
   claim if fails reason {
     names_any_short_read(reason) and @log.bears_out(reason, @is_awake)
@@ -348,7 +365,7 @@ fn Runner.poll(edit self, wait: Wait) -> List<u8> fails Reason {
 
   claim before PanelBus.read(_, _) { (old self).may_read() }
   claim @pacer.ready_at >= old @pacer.ready_at and is_past_every_delay(@pacer.ready_at)
-  claim @pacer.leaves_no_new_delay((old self).pacer)
+  claim if succeeds { @pacer.leaves_no_new_delay((old self).pacer) }
   claim if succeeds { reads_were_whole() }
   claim if fails reason {
     names_any_short_read(reason) and @log.bears_out(reason, @is_awake)
@@ -388,7 +405,7 @@ fn Runner.send(edit self, command: Command, is_optional: Bool) fails Reason {
 
   claim after PanelBus.write returned _ { @pacer.has_started(command.delay) }
   claim @pacer.ready_at >= old @pacer.ready_at
-  claim @pacer.leaves_no_new_delay((old self).pacer)
+  claim if succeeds { @pacer.leaves_no_new_delay((old self).pacer) }
   claim PanelBus.write.calls.size <= 1
   claim if succeeds {
     PanelBus.write returned :sent
@@ -454,7 +471,7 @@ fn Runner.read(edit self, register: Register) -> List<u8> fails Reason {
 
   claim after PanelBus.read returned _ { @pacer.has_started(register.delay) }
   claim @pacer.ready_at >= old @pacer.ready_at
-  claim @pacer.leaves_no_new_delay((old self).pacer)
+  claim if succeeds { @pacer.leaves_no_new_delay((old self).pacer) }
   claim PanelBus.read.calls.size <= 1
   claim if succeeds {
     result.size == register.size and PanelBus.read returned :answered(result)

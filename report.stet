@@ -35,7 +35,15 @@ fn RunLog.add(edit self, time: MonotonicTime, take event: Event) {
   @entries.push(Entry { at: time - @began, event })
 }
 
-pub data Stopped { place: Place, reason: Reason }
+pub data Stopped {
+  place: Place,
+  reason: Reason,
+  // The reason is something else, and a cancel or a deadline then cut that transfer's delay short.
+  was_also_interrupted: Bool = false,
+}
+
+// Unless this is true, every delay has elapsed and the bus is free.
+pub fn Stopped.was_interrupted(self) -> Bool { @reason is :interrupted or @was_also_interrupted }
 
 // `within` lists the readbacks and the recovering waits that led to the step, outermost first. For
 // a wait, `variant` is a name such as "recovery 1". Steps are numbered from 1, in the sequence and

@@ -115,6 +115,7 @@ test "a stop's place leads through the variants that it's inside" {
   ]) fails Stopped {
     place,
     reason: :write_failed(Command { code: 0xb0 + u8(failing), .. }, "no acknowledgment"),
+    was_also_interrupted: false,
   }
 }
 
