@@ -17,6 +17,7 @@ The ticket for optional commands says that after one fails, the run goes on "as 
 9. A wait never runs out before a read at or after its limit has failed to match, and never recovers more often than its retries allow.
 10. A run only goes on after a failed transfer if that was a command that I marked optional.
 11. The list of failed optional commands has every optional command that the driver said had failed in that run, and nothing else.
+12. If a run ends with a delay still owed, its stop says that it was interrupted.
 
 ## Other rules
 - An all-zero mask of any length matches any answer. Any other mask, and its value, must be as long as the ID or the wait's register, or the sequence is refused as it's built. If a readback's function builds such a step, the run stops at that readback.
@@ -28,7 +29,8 @@ The ticket for optional commands says that after one fails, the run goes on "as 
 - A read that returns more bytes than asked stops the sequence too.
 - Bits of a value that are outside its mask are ignored.
 - The codes 0x01, 0x10 and 0x11 only mean reset, sleep-in and sleep-out when they have no parameters.
-- The runner never retries a transfer that failed, and sets no time limit on a transfer or a run. A caller's deadline or cancel stops it as `interrupted`.
+- The runner never retries a transfer that failed, and sets no time limit on a transfer or a run. A caller's deadline or cancel stops it as `interrupted`, unless it's already stopping for another reason.
+- A stop for another reason only says that it was also interrupted if some of its delay is left. So one with no delay never does.
 - If the driver answers that it timed out or was canceled, that's a failure unless the run had been interrupted by the time of the answer. Finding that out adds a wait of a microsecond before the delay, which a test's timer rounds up to a millisecond.
 - A transfer that failed or was interrupted is logged as failed, though it may have reached the panel.
 - Each run starts a new log, whose times count from the start of that run.

@@ -59,7 +59,7 @@ It prints a log like this one:
   130.252 ms  write 0x29
 ```
 
-A run that stops fails with `Stopped { place, reason }`, which prints as in `stopped at step 2: ID (0x04) returned 1 byte instead of 2`. Keep one `Runner` for each panel, so that a retry waits for any delay that's still owed. demo/main.stet brings up six boards, of which one recovers and three stop.
+A run that stops fails with `Stopped { place, reason, .. }`, which prints as in `stopped at step 2: ID (0x04) returned 1 byte instead of 2`. If `stop.was_interrupted()`, a delay may still be owed. Keep one `Runner` for each panel, so that a retry waits for it. demo/main.stet brings up six boards, of which one recovers and three stop.
 
 ## Steps
 | Step | What it does |
@@ -156,6 +156,8 @@ On a panel that refuses it, the run succeeds with this log:
 The runner sets no time limit. Your driver may have one for a transfer, and you may run under a deadline or cancel the run, which *interrupts* it.
 
 - If your driver answers `:timed_out` or `:canceled` and the run hasn't been interrupted, the transfer failed, with the description `the driver timed out`. An optional command is then passed over as usual.
+- An interrupted run stops with the reason `:interrupted`, and may still owe a delay. Test `stop.was_interrupted()` before you use the bus yourself, and not just the reason.
+- That's because a run can also be interrupted in the delay after a failed transfer or a read of the wrong length. Its stop keeps its place and reason, has `was_also_interrupted` set, and prints as in `stopped at step 1: couldn't write 0x11: no acknowledgment; interrupted before its delay had elapsed`.
 
 ## Testing a sequence
 Your tests can import `FakePanel`, which answers reads from a map and records each transfer. panel_init.fakes describes how to make it slow or faulty. This tests the first sequence above:
@@ -188,7 +190,7 @@ Below, a transfer is a write or a read, and a run is interrupted by a deadline o
 
 **Delays**
 - A runner starts no transfer until the delay of each of its earlier ones has elapsed. That includes one that failed, and one from an earlier run. The clock's rounding can't shorten a delay.
-- Unless a run is interrupted, every delay has elapsed by the time that it returns or fails.
+- Every delay has elapsed by the time that a run returns or fails, unless its stop `was_interrupted()`. A stop only says that if the run was interrupted.
 
 **Variants**
 - A readback chooses only after it has read every register in full, from their bytes joined in order.

@@ -27,7 +27,7 @@ pub fn Runner.new() -> Runner uses Clock {
 }
 
 // Builds a sequence and runs it. It takes a function because a readback step can't outlive the run.
-// Unless it's interrupted, the last command's delay has elapsed by the time that it ends.
+// The last delay has elapsed by the time that it ends, unless its stop `was_interrupted()`.
 pub fn Runner.run<E>(edit self, sequence: scope fn() -> List<Step> fails E) fails Stopped | E
     uses PanelBus, Clock, Timer {
   // No command is sent before an earlier one's delay has elapsed, in this run or the next. `send`
@@ -185,7 +185,9 @@ fn Runner.run_steps(edit self, take steps: List<Step>, edit history: History) fa
         }
       }
     } catch reason {
-      fail Stopped { place: cursor.place(), reason }
+      // The step has tried to wait out its delay, so any that's left was cut short.
+      was_also_interrupted = reason is not :interrupted and @pacer.wait() is none
+      fail Stopped { place: cursor.place(), reason, was_also_interrupted }
     }
   }
 }

@@ -42,7 +42,10 @@ Register is Shown {
 }
 
 Stopped is Shown {
-  fn text(self) -> Text { "stopped at {@place}: {@reason}" }
+  fn text(self) -> Text {
+    ending = if @was_also_interrupted { "; interrupted before its delay had elapsed" } else { "" }
+    "stopped at {@place}: {@reason}{ending}"
+  }
 }
 
 Place is Shown {

@@ -114,3 +114,18 @@ test "a deadline in the delay after the driver's own timeout isn't blamed for it
   expect tasks.limit_waits(each(126ms, 130ms), () => outcome(edit runner, () => unlocking(false)))
     == "stopped at step 2: couldn't write 0xb9 [ff 83]: the driver timed out; interrupted before its delay had elapsed"
 }
+
+test "a program can tell whether a stop was interrupted, whatever its reason" {
+  (refused, deadline) = (each(false, true), each(10ms, 1s))
+  PanelBus.refused_codes = if refused { [0x11] } else { [0x29] }
+  var runner = Runner.new()
+  stop = {
+    tasks.limit_waits(deadline, () => runner.run(() => [sleep_out(120ms), command(0x29)]))
+    panic("one of the commands is refused")
+  } catch stop {
+    stop
+  }
+
+  expect stop.was_interrupted() == (deadline < 120ms)
+  expect stop.was_also_interrupted == (refused and deadline < 120ms)
+}
