@@ -129,3 +129,28 @@ test "a program can tell whether a stop was interrupted, whatever its reason" {
   expect stop.was_interrupted() == (deadline < 120ms)
   expect stop.was_also_interrupted == (refused and deadline < 120ms)
 }
+
+test "a transfer that a deadline keeps from the driver isn't logged as failed" {
+  var runner = Runner.new()
+  expect tasks.limit_waits(0s, () => outcome(edit runner, () => [
+    command(0x3a, [0x55]),
+    command(0x29),
+  ])) == "stopped at step 1: the run was canceled or ran out of time"
+  expect PanelBus.transfers.is_empty()
+  expect lines(runner) == ["    0.000 ms  write 0x3a [55] interrupted"]
+}
+
+test "a transfer that a deadline cuts short is logged as interrupted" {
+  PanelBus.transfer_time = 4ms
+  (is_read, line) = each<(Bool, Str)>(
+    (false, "  124.000 ms  write 0xb9 [ff 83] interrupted"),
+    (true, "  124.000 ms  read ID (0x04) interrupted"),
+  )
+  var runner = Runner.new()
+  expect tasks.limit_waits(126ms, () => outcome(edit runner, () => {
+    if is_read { choosing() } else { unlocking(optional: true) }
+  })) == "stopped at step 2: the run was canceled or ran out of time"
+
+  expect lines(runner).last() == line
+  expect runner.log.failed_optional_commands().is_empty()
+}
