@@ -423,6 +423,10 @@ fn Runner.send(edit self, command: Command, is_optional: Bool) fails Reason {
 
   claim before PanelBus.write(_, _) { is_at_start_time() }
   claim @log.has_gained((old self).log, write_event(command, is_optional))
+  claim if PanelBus.write called and @log.ends_with(:write_interrupted(command)) {
+    fails Reason.interrupted
+  }
+
   claim if succeeds {
     if @log.last_write() is :passed_over {
       is_optional and @log.actions() == done + [:pass_over(command)]
@@ -491,6 +495,10 @@ fn Runner.read(edit self, register: Register) -> List<u8> fails Reason {
 
   claim before PanelBus.read(_, _) { is_at_start_time() }
   claim @log.has_gained((old self).log, read_event(register))
+  claim if PanelBus.read called and @log.ends_with(:read_interrupted(register)) {
+    fails Reason.interrupted
+  }
+
   claim @log.actions() == done + [:read(register)] or (fails and @log.actions() == done)
 
   // A sleeping panel can answer with anything, which could then match the wrong variant.

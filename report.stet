@@ -11,9 +11,11 @@ pub data Entry { at: Duration, event: Event }
 pub type Event =
   | wrote(Command)
   | write_failed(Command)
+  | write_interrupted(Command)
   | optional_failed(Command, Text)  // The Text is the driver's description.
   | read(Register, List<u8>)        // These are the bytes that arrived, however many that was.
   | read_failed(Register)
+  | read_interrupted(Register)
   | chose(Text)
   | recovery(Int, Retries)  // Which recovery this is, from 1, and how many its wait may have.
 

@@ -18,9 +18,11 @@ Event is Shown {
     match self {
       :wrote(command) => "write {command}"
       :write_failed(command) => "write {command} failed"
+      :write_interrupted(command) => "write {command} interrupted"
       :optional_failed(command, why) => "write {command} failed (optional): {why}"
       :read(register, bytes) => "read {register} {in_hex(bytes)}"
       :read_failed(register) => "read {register} failed"
+      :read_interrupted(register) => "read {register} interrupted"
       :chose(name) => "chose {name}"
       :recovery(number, retries) => "recovery {number} of {retries}"
     }

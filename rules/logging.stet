@@ -39,6 +39,7 @@ spec fn write_in(entry: Entry) -> [Write] {
   match entry.event {
     :wrote(Command { code, parameters, .. }) => [Write { code, parameters, was_sent: true }]
     :write_failed(Command { code, parameters, .. })
+      | :write_interrupted(Command { code, parameters, .. })
       | :optional_failed(Command { code, parameters, .. }, _) => [
         Write { code, parameters, was_sent: false },
       ]
@@ -49,7 +50,8 @@ spec fn write_in(entry: Entry) -> [Write] {
 spec fn read_in(entry: Entry) -> [Read] {
   match entry.event {
     :read(Register { address, size, .. }, bytes) => [Read { address, size, bytes }]
-    :read_failed(Register { address, size, .. }) => [Read { address, size, bytes: none }]
+    :read_failed(Register { address, size, .. })
+      | :read_interrupted(Register { address, size, .. }) => [Read { address, size, bytes: none }]
     else => []
   }
 }
@@ -83,9 +85,13 @@ spec fn write_event(command: Command, is_optional: Bool) -> Event? {
       :optional_failed(command, why)
     some(call) if is_optional and call.result is some(:malformed) =>
       :optional_failed(command, malformed_answer)
-    some(_) if is_optional and is_interrupted returned false =>
+    some(call) if call.result is some(:failed(_) | :malformed) => :write_failed(command)
+    some(_) if is_interrupted returned false => if is_optional {
       :optional_failed(command, driver_timeout)
-    some(_) => :write_failed(command)
+    } else {
+      :write_failed(command)
+    }
+    some(_) => :write_interrupted(command)
   }
 }
 
@@ -93,6 +99,8 @@ spec fn read_event(register: Register) -> Event? {
   match PanelBus.read.calls.first() {
     none => none
     some(call) if call.result is some(:answered(bytes)) => :read(register, bytes)
-    some(_) => :read_failed(register)
+    some(call) if call.result is some(:failed(_) | :malformed) => :read_failed(register)
+    some(_) if is_interrupted returned false => :read_failed(register)
+    some(_) => :read_interrupted(register)
   }
 }

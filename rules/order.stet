@@ -24,9 +24,10 @@ spec fn Readback.reads(self) -> [Action] { @registers.map(register => Action.rea
 
 spec fn RunLog.actions(self) -> [Action] {
   @entries.map(entry => match entry.event {
-    :wrote(command) | :write_failed(command) => Action.write(command)
+    :wrote(command) | :write_failed(command) | :write_interrupted(command) => Action.write(command)
     :optional_failed(command, _) => Action.pass_over(command)
-    :read(register, _) | :read_failed(register) => Action.read(register)
+    :read(register, _) | :read_failed(register) | :read_interrupted(register) =>
+      Action.read(register)
     :chose(name) => Action.choose(name)
     :recovery(number, retries) => Action.recover(number, retries)
   })

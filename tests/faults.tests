@@ -46,9 +46,10 @@ fn needed_after(request: Request) -> Duration {
 fn expect_a_true_log(runner: Runner, first: Size) {
   logged = runner.log.entries.filter_map(entry => {
     request: Request = match entry.event {
-      :wrote(sent) | :write_failed(sent) | :optional_failed(sent, _) =>
+      :wrote(sent) | :write_failed(sent) | :write_interrupted(sent) | :optional_failed(sent, _) =>
         :write(sent.code, sent.parameters)
-      :read(register, _) | :read_failed(register) => :read(register.address, register.size)
+      :read(register, _) | :read_failed(register) | :read_interrupted(register) =>
+        :read(register.address, register.size)
       :chose(_) | :recovery(_, _) => return none
     }
 

@@ -245,9 +245,12 @@ fn real_outcome(edit runner: Runner, items: [Item]) -> Halt? {
 fn logged(runner: Runner) -> List<(Request, MonotonicTime)> {
   runner.log.entries.filter_map(entry => {
     request: Request = match entry.event {
-      :wrote(command) | :write_failed(command) | :optional_failed(command, _) =>
-        :write(command.code, command.parameters)
-      :read(register, _) | :read_failed(register) => :read(register.address, register.size)
+      :wrote(command)
+        | :write_failed(command)
+        | :write_interrupted(command)
+        | :optional_failed(command, _) => :write(command.code, command.parameters)
+      :read(register, _) | :read_failed(register) | :read_interrupted(register) =>
+        :read(register.address, register.size)
       :chose(_) | :recovery(_, _) => return none
     }
 
