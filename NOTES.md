@@ -18,6 +18,7 @@ The ticket for optional commands says that after one fails, the run goes on "as 
 10. A run only goes on after a failed transfer if that was a command that I marked optional.
 11. The list of failed optional commands has every optional command that the driver said had failed in that run, and nothing else.
 12. If a run ends with a delay still owed, its stop says that it was interrupted.
+13. A stop or a log entry only speaks of an interruption if the run was interrupted, and only of a failed transfer if my driver's answer showed one.
 
 ## Other rules
 - An all-zero mask of any length matches any answer. Any other mask, and its value, must be as long as the ID or the wait's register, or the sequence is refused as it's built. If a readback's function builds such a step, the run stops at that readback.
@@ -32,7 +33,6 @@ The ticket for optional commands says that after one fails, the run goes on "as 
 - The runner never retries a transfer that failed, and sets no time limit on a transfer or a run. A caller's deadline or cancel stops it as `interrupted`, unless it's already stopping for another reason.
 - A stop for another reason only says that it was also interrupted if some of its delay is left. So one with no delay never does.
 - If the driver answers that it timed out or was canceled, that's a failure unless the run had been interrupted by the time of the answer. Finding that out adds a wait of a microsecond before the delay, which a test's timer rounds up to a millisecond.
-- A transfer that failed or was interrupted is logged as failed, though it may have reached the panel.
 - Each run starts a new log, whose times count from the start of that run.
 - Steps are numbered from 1, and again from 1 in each variant and each recovery.
 
@@ -52,5 +52,5 @@ The ticket for optional commands says that after one fails, the run goes on "as 
 - If the driver says that one failed or timed out, or its answer is malformed, the run waits out its delay and goes on with the next step. The log says `write 0xb9 [ff 83] failed (optional): no acknowledgment`, with the driver's description.
 - The list of those that failed is in order and has repeats, whether the run succeeded or stopped. Each run starts a new one.
 - An optional sleep-out that failed doesn't wake the panel. An optional reset or sleep-in that failed undoes an earlier sleep-out, just as one that was sent does.
-- A deadline or a cancel stops the run at an optional command as `interrupted`, even if it's the last step. If that cut the transfer short, the command is logged as plain `failed`, and isn't listed. If the driver said that it failed, it's logged and listed as a failed optional command, even if the driver only said so because it was interrupted.
+- A deadline or a cancel stops the run at an optional command as `interrupted`, even if it's the last step. If that cut the transfer short, the command is logged as `interrupted`, and isn't listed. If the driver said that it failed, it's logged and listed as a failed optional command, even if the driver only said so because it was interrupted.
 - The fake panel can refuse every write of some codes. It still sees each one and acts on it, as it does with any transfer that fails.

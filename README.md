@@ -150,12 +150,13 @@ On a panel that refuses it, the run succeeds with this log:
 - After a run, whether it succeeded or stopped, `runner.log.failed_optional_commands()` returns the optional commands that the driver said had failed, in order and with repeats. A malformed answer or the driver's own timeout counts as a failure.
 - A failed command isn't tried again. It may have reached the panel, so it still gets its delay.
 - For the same reason, no register is read after a failed reset or sleep-in until a sleep-out has been sent. A failed sleep-out doesn't count.
-- A deadline or a cancel still stops the run. An optional command whose transfer it cuts short is logged as plain `failed`, and isn't listed. That takes a driver that answers `:canceled` when it's interrupted, since one that answers `:failed` is believed.
+- A deadline or a cancel still stops the run. An optional command whose transfer it cuts short is logged as `interrupted`, and isn't listed.
 
 ## Timeouts, deadlines and cancels
 The runner sets no time limit. Your driver may have one for a transfer, and you may run under a deadline or cancel the run, which *interrupts* it.
 
 - If your driver answers `:timed_out` or `:canceled` and the run hasn't been interrupted, the transfer failed, with the description `the driver timed out`. An optional command is then passed over as usual.
+- A transfer that an interruption cuts short, or keeps from your driver, is logged as in `write 0xb9 [ff 83] interrupted`. Its event is `:write_interrupted` or `:read_interrupted`. **It may or may not have reached the panel.** Have your driver answer `:canceled` when it's interrupted, since one that answers `:failed` is believed.
 - An interrupted run stops with the reason `:interrupted`, and may still owe a delay. Test `stop.was_interrupted()` before you use the bus yourself, and not just the reason.
 - That's because a run can also be interrupted in the delay after a failed transfer or a read of the wrong length. Its stop keeps its place and reason, has `was_also_interrupted` set, and prints as in `stopped at step 1: couldn't write 0x11: no acknowledgment; interrupted before its delay had elapsed`.
 
@@ -213,7 +214,8 @@ Below, a transfer is a write or a read, and a run is interrupted by a deadline o
 - A run only stops for something that happened, and gives that as its reason. The stop names the first step that wasn't finished, and any command or register in its reason is that step's.
 
 **The log,** whether a run succeeds or stops
-- It has each of the run's transfers in order, with its outcome and the time that it started, and no others. If the run was interrupted, the last may be a failed one that never reached your driver.
+- It has each of the run's transfers in order, with its outcome and the time that it started, and no others. The last may be an interrupted one that never reached your driver.
+- It only has a transfer as failed if the driver said so, gave a malformed answer, or timed out when the run wasn't found to be interrupted. It only has one as interrupted if the run was, and the run then stops for that reason.
 - `failed_optional_commands` has each optional command that the driver said had failed in that run, in order and with repeats, and nothing else. The log has the driver's description of each.
 
 ### Where the proofs stop

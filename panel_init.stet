@@ -445,7 +445,8 @@ fn Runner.send(edit self, command: Command, is_optional: Bool) fails Reason {
   event: Event = match answer {
     :sent => :wrote(command)
     :failed(why) if is_optional => :optional_failed(command, why)
-    :failed(_) | :interrupted => :write_failed(command)
+    :failed(_) => :write_failed(command)
+    :interrupted => :write_interrupted(command)
   }
 
   @log.add(started, event)
@@ -506,10 +507,10 @@ fn Runner.read(edit self, register: Register) -> List<u8> fails Reason {
 
   started = @pacer.wait() else fail :interrupted
   answer = read_outcome(PanelBus.read(register.address, register.size))
-  event: Event = if answer is :answered(bytes) {
-    :read(register, bytes)
-  } else {
-    :read_failed(register)
+  event: Event = match answer {
+    :answered(bytes) => :read(register, bytes)
+    :failed(_) => :read_failed(register)
+    :interrupted => :read_interrupted(register)
   }
 
   @log.add(started, event)

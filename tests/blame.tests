@@ -22,7 +22,10 @@ const delay = 3ms
 
 fn ScriptedBoard.transfer(edit self, has_delay: Bool) -> Answer {
   turn = @turns.get(@verdicts.size) else Turn { time: 1, answer: :good, is_deaf: false }
-  is_cut_short = turn.time > 0 and tasks.sleep(turn.time * 1ms) is not :woke
+
+  // In a test, a fake that gives one of these answers at once is taken to mean "nothing yet".
+  time = if turn.answer is :timed_out | :canceled { max(turn.time, 1) } else { turn.time }
+  is_cut_short = time > 0 and tasks.sleep(time * 1ms) is not :woke
   answer: Answer = if is_cut_short and not turn.is_deaf { :canceled } else { turn.answer }
   @verdicts.push(match answer {
     :good | :short => :done

@@ -59,10 +59,11 @@ fn expect_a_true_log(runner: Runner, first: Size) {
   seen = PanelBus.transfers[first..].map(transfer => (transfer.request, transfer.started))
   expect logged.first_items(seen.size) == seen
 
-  // A transfer that starts once the deadline has passed fails without reaching the driver.
+  // A transfer that starts once the deadline has passed is interrupted before it reaches the
+  // driver.
   if logged.size > seen.size {
     expect logged.size == seen.size + 1
-    expect runner.log.entries.last()?.event is some(:write_failed(_) | :read_failed(_))
+    expect runner.log.entries.last()?.event is some(:write_interrupted(_) | :read_interrupted(_))
   }
 }
 

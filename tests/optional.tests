@@ -142,7 +142,7 @@ test "an optional command that a deadline or a cancel cuts short stops the run, 
   }
 
   expect ended == interruption
-  expect lines(runner).last() == "  124.000 ms  write 0xb9 [ff 83] failed"
+  expect lines(runner).last() == "  124.000 ms  write 0xb9 [ff 83] interrupted"
   expect runner.log.failed_optional_commands().is_empty()
 }
 
