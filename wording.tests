@@ -1,3 +1,5 @@
+with PanelBus = FakePanel {}
+
 test "a log has a line for each event, with its time" {
   log = RunLog {
     began: Clock.monotonic(),
@@ -37,4 +39,24 @@ test worded {
   :bad_variant(BadVariant { name: "B", id_size: 3 }) => "variant B needs a mask and a value of 3 bytes each"
   :bad_wait(BadWait { register: revision() })        => "a wait on revision (0x04) needs a mask and a value of 2 bytes each"
   :interrupted                                       => "the run was canceled or ran out of time"
+}
+
+test "a line break in a driver's description doesn't pass for an entry" {
+  why = "nak\n9.000 ms  write 0x29"
+  PanelBus.write.answer_next(:failed(why))
+  var runner = Runner.new()
+  runner.run(() => [command(0xb9, optional: true), command(0x3a, [0x55])])
+  lines = "{runner.log}".lines().map(line => copy line)
+  expect lines.size == 2
+  expect lines[0].ends_with("write 0xb9 failed (optional): nak 9.000 ms  write 0x29")
+  expect runner.log.entries[0].event == :optional_failed(Command { code: 0xb9 }, why)
+
+  PanelBus.write.answer_next(:failed(why))
+  runner.run(() => [command(0xb9), command(0x3a, [0x55])]) catch stop {
+    expect "{stop}" == "stopped at step 1: couldn't write 0xb9: nak 9.000 ms  write 0x29"
+    expect stop.reason == :write_failed(Command { code: 0xb9 }, why)
+    return
+  }
+
+  panic("the run should have stopped")
 }
