@@ -60,3 +60,41 @@ test "a line break in a driver's description doesn't pass for an entry" {
 
   panic("the run should have stopped")
 }
+
+fn is_one_line(text: Str) -> Bool {
+  not (text.has_controls() or text.contains("\u{2028}") or text.contains("\u{2029}"))
+}
+
+test "any log prints as one line for each entry" (entries: List<Entry>) {
+  log = RunLog { began: Clock.monotonic(), entries }
+  printed = "{log}"
+  expect printed.lines().size == entries.size
+  expect printed.lines().all(is_one_line)
+}
+
+test "any stop prints as one line" (stop: Stopped) { expect is_one_line("{stop}") }
+
+// How a text prints as a description, a register's name and a variant's name.
+fn printings(text: Str) -> List<Text> {
+  register = Register { name: text, address: 0x04 }
+  events: List<Event> = [:optional_failed(soft_reset(), text), :read(register, []), :chose(text)]
+  reasons: List<Reason> = [
+    :write_failed(soft_reset(), text),
+    :read_failed(maker(), text),
+    :asleep(register),
+    :bad_variant(BadVariant { name: text, id_size: 1 }),
+  ]
+
+  place = Place { within: [Choice { step: 1, variant: text }], step: 1 }
+  events.map(event => "{event}") + reasons.map(worded) + ["{place}"]
+}
+
+test "each line break or control character prints as one space, and any other as itself" {
+  codes = List.filled_by(0x100, i => Int(i)) + List.filled_by(0x70, i => 0x2000 + i) + [0x1f600]
+  for code in codes {
+    character = Char.of(u32(code)) else panic("each code is a character")
+    text = "<{character}{character}>"
+    shown = if is_one_line(text) { text } else { "<  >" }
+    expect printings(text) == printings("<>").map(printed => printed.replace("<>", shown))
+  }
+}
