@@ -19,6 +19,7 @@ The ticket for optional commands says that after one fails, the run goes on "as 
 11. The list of failed optional commands has every optional command that the driver said had failed in that run, and nothing else.
 12. If a run ends with a delay still owed, its stop says that it was interrupted.
 13. A stop or a log entry only speaks of an interruption if the run was interrupted, and only of a failed transfer if my driver's answer showed one.
+14. A printed log has exactly one line for each entry.
 
 ## Other rules
 - An all-zero mask of any length matches any answer. Any other mask, and its value, must be as long as the ID or the wait's register, or the sequence is refused as it's built. If a readback's function builds such a step, the run stops at that readback.
@@ -34,6 +35,7 @@ The ticket for optional commands says that after one fails, the run goes on "as 
 - A stop for another reason only says that it was also interrupted if some of its delay is left. So one with no delay never does.
 - If the driver answers that it timed out or was canceled, that's a failure unless the run had been interrupted by the time of the answer. Finding that out adds a wait of a microsecond before the delay, which a test's timer rounds up to a millisecond.
 - Each run starts a new log, whose times count from the start of that run.
+- What prints as a space is each of Unicode's control characters, and its line and paragraph separators. So CR LF prints as two spaces, and a direction mark is left as it is.
 - Steps are numbered from 1, and again from 1 in each variant and each recovery.
 
 ### Waits

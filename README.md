@@ -61,6 +61,8 @@ It prints a log like this one:
 
 A run that stops fails with `Stopped { place, reason, .. }`, which prints as in `stopped at step 2: ID (0x04) returned 1 byte instead of 2`. If `stop.was_interrupted()`, a delay may still be owed. Keep one `Runner` for each panel, so that a retry waits for it. demo/main.stet brings up six boards, of which one recovers and three stop.
 
+Each entry and each stop prints as one line. A line break or other control character in a description or a name prints as a space, though the entry or the stop still holds the text as it was given.
+
 ## Steps
 | Step | What it does |
 |-|-|

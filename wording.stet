@@ -19,11 +19,11 @@ Event is Shown {
       :wrote(command) => "write {command}"
       :write_failed(command) => "write {command} failed"
       :write_interrupted(command) => "write {command} interrupted"
-      :optional_failed(command, why) => "write {command} failed (optional): {why}"
+      :optional_failed(command, why) => "write {command} failed (optional): {on_one_line(why)}"
       :read(register, bytes) => "read {register} {in_hex(bytes)}"
       :read_failed(register) => "read {register} failed"
       :read_interrupted(register) => "read {register} interrupted"
-      :chose(name) => "chose {name}"
+      :chose(name) => "chose {on_one_line(name)}"
       :recovery(number, retries) => "recovery {number} of {retries}"
     }
   }
@@ -40,7 +40,7 @@ Command is Shown {
 }
 
 Register is Shown {
-  fn text(self) -> Text { "{@name} (0x{@address.hex(2)})" }
+  fn text(self) -> Text { "{on_one_line(@name)} (0x{@address.hex(2)})" }
 }
 
 Stopped is Shown {
@@ -52,15 +52,16 @@ Stopped is Shown {
 
 Place is Shown {
   fn text(self) -> Text {
-    @within.map(choice => "step {choice.step} > {choice.variant} > ").join("") + "step {@step}"
+    @within.map(choice => "step {choice.step} > {on_one_line(choice.variant)} > ").join("")
+      + "step {@step}"
   }
 }
 
 Reason is Shown {
   fn text(self) -> Text {
     match self {
-      :write_failed(command, why) => "couldn't write {command}: {why}"
-      :read_failed(register, why) => "couldn't read {register}: {why}"
+      :write_failed(command, why) => "couldn't write {command}: {on_one_line(why)}"
+      :read_failed(register, why) => "couldn't read {register}: {on_one_line(why)}"
       :short_read(register, bytes) | :long_read(register, bytes) =>
         "{register} returned {bytes.size.with_noun("byte", "bytes")} instead of {register.size}"
       :asleep(register) => "can't read {register} until a sleep-out has woken the panel"
@@ -76,7 +77,8 @@ Reason is Shown {
 
 BadVariant is Shown {
   fn text(self) -> Text {
-    "variant {@name} needs a mask and a value of {@id_size.with_noun("byte", "bytes")} each"
+    size = @id_size.with_noun("byte", "bytes")
+    "variant {on_one_line(@name)} needs a mask and a value of {size} each"
   }
 }
 
@@ -85,6 +87,18 @@ BadWait is Shown {
     size = @register.size.with_noun("byte", "bytes")
     "a wait on {@register} needs a mask and a value of {size} each"
   }
+}
+
+// Every name and description is printed through this, so that no part of one can pass for an entry.
+fn on_one_line(text: Str) -> Text {
+  var line = ""
+  for character in text.chars {
+    // These are the control characters, and Unicode's line and paragraph separators.
+    is_control = Int(character) is 0..=0x1f | 0x7f..=0x9f | 0x2028 | 0x2029
+    line.push_char(if is_control { ' ' } else { character })
+  }
+
+  line
 }
 
 fn in_hex(bytes: [u8]) -> Text { "[{bytes.map(byte => byte.hex(2)).join(" ")}]" }
