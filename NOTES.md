@@ -1,10 +1,5 @@
 # Notes
 
-## Open questions about the spec
-The ticket for optional commands says that after one fails, the run goes on "as it would have without that command". But a command that failed may still have reached the panel, so in two cases that clashes with a rule below, and the rule is kept. Is that what you want?
-- Its delay is still waited out (rule 1).
-- After a failed optional reset or sleep-in, the panel counts as asleep, so a read stops the run unless a sleep-out comes first (rule 5).
-
 ## Rules that must always hold
 1. No command or read is sent before the delay of the one before it has elapsed, in a wait, in a recovery or anywhere else.
 2. A variant matches exactly when the ID has its value in every bit of its mask, so a mask of all zeros matches everything. A wait's answer matches by the same rule.
