@@ -419,7 +419,30 @@ fn Runner.send(edit self, command: Command, is_optional: Bool) fails Reason {
     if is_optional { reason is :interrupted } else { reason.is_about_writing(command) }
   }
 
+  // These four are this command's share of what `run_steps` claims, which is slow without them.
   claim if fails reason { @log.bears_out(reason, @is_awake) }
+  claim if fails reason {
+    if write_outcome returned :interrupted {
+      unsent_writes() == [failure_of(command)]
+        and reason is :interrupted
+        and @log.listed_failures() == (old self).log.listed_failures()
+    } else {
+      (old self).log.listed_failures() + unsent_writes()
+        == @log.listed_failures() + failure_in(reason)
+    }
+  }
+
+  claim @is_awake == match writes_made().filter(changes_power).last() {
+    some(write) => write.code == sleep_out_code
+    none => old @is_awake
+  }
+
+  claim if succeeds and @is_awake {
+    PanelBus.write(sleep_out_code, []) returned :sent
+      or (old @is_awake
+        and PanelBus.write(reset_code, []) never called
+        and PanelBus.write(sleep_in_code, []) never called)
+  }
 
   claim before PanelBus.write(_, _) { is_at_start_time() }
   claim @log.has_gained((old self).log, write_event(command, is_optional))
@@ -490,10 +513,8 @@ fn Runner.read(edit self, register: Register) -> List<u8> fails Reason {
     }
   }
 
-  claim if fails reason {
-    reason.is_about_reading([register]) and @log.bears_out(reason, @is_awake)
-  }
-
+  claim if fails reason { reason.is_about_reading([register]) }
+  claim if fails reason { @log.bears_out(reason, @is_awake) }
   claim before PanelBus.read(_, _) { is_at_start_time() }
   claim @log.has_gained((old self).log, read_event(register))
   claim if PanelBus.read called and @log.ends_with(:read_interrupted(register)) {
