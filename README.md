@@ -181,7 +181,7 @@ test "revision B gets its gamma table" with PanelBus = rev_b_panel() {
 }
 ```
 
-To test a wait, give a register several answers, as in `FakePanel { answers: Map.of_pairs([(0x0a, [[0x00], [0x00], [0x9c]])]) }`. Each read gets the next, and the last repeats. To test an optional command, have the panel refuse its code, as in `FakePanel { refused_codes: [0xb9] }`.
+To test a wait, give a register several answers, as in `FakePanel { answers: Map.of_pairs([(0x0a, [[0x00], [0x00], [0x9c]])]) }`. Each read gets the next, and the last repeats. To test an optional command, have the panel refuse its code, as in `FakePanel { refused_codes: [0xb9] }`. To test a driver's timeout, call `PanelBus.write.answer_next(:timed_out)`.
 
 ## What's proved
 Below, a transfer is a write or a read, and a run is interrupted by a deadline or a cancel.
@@ -228,13 +228,14 @@ Below, a transfer is a write or a read, and a run is interrupted by a deadline o
 - They don't say that a run ends, or that it never panics.
 
 ## What's only tested
-- A deadline or a cancel stops the run and starts no recovery, even if the driver reports it as an optional command's failure. It's only proved that the run stops when the driver says that a transfer was interrupted.
+- A deadline or a cancel stops the run and starts no recovery, even if the driver reports it as an optional command's failure. It's only proved that the run stops when a transfer is logged as interrupted.
+- The runner notices a deadline or a cancel that came before the driver's answer, and so doesn't take it for the driver's own timeout.
 - A good run finishes, and waits no longer than it has to. An interrupted interval isn't owed.
 - A run waits for an earlier run's delay before it calls your sequence function.
 - A stop for a failed transfer has the right description from the driver.
-- The time of a `chose` or `recovery` entry, `RunLog.variants`, the wording of logs and stops, and the fake panel.
+- The time of a `chose` or `recovery` entry, `RunLog.variants`, the wording of logs and stops, that each entry or stop prints as one line, and the fake panel.
 
-The tests compare generated sequences with a plain model, and measure the gaps at a fake panel under deadlines, cancels and bus faults. They also try a clock that rounds, long tables, long waits and deeply nested readbacks. `stet test --scripts` runs a million commands on the real clock, and this page's first program and its wait. It also checks that the compiler refuses a readback that uses the bus, a copy of a runner and an edit to its log. Nothing has been tried on real hardware.
+The tests compare generated sequences with a plain model, and measure the gaps at a fake panel under deadlines, cancels and bus faults. They check what the log and the stop blame against what a driver saw. They also try a clock that rounds, long tables, long waits and deeply nested readbacks. `stet test --scripts` runs a million commands on the real clock, and this page's first program and its wait. It also checks that the compiler refuses a readback that uses the bus, a copy of a runner and an edit to its log. Nothing has been tried on real hardware.
 
 ## What's checked at run time
 A negative delay, limit or number of retries, an interval of zero or less, or a register of size 0 is a caller's mistake, which is checked where the value is made, and panics. So does `by_id`, if its registers' sizes add up to more than an Int holds.
