@@ -1,5 +1,6 @@
 import sim
 import tasks
+import ./tests/helpers/fine_time { FineTime }
 
 test "a rest lasts as long as its delay, and leaves nothing to wait for" {
   sim.set_max_delay(0ms)
@@ -36,26 +37,6 @@ test "the rest of an interrupted delay is still owed" {
   // An interruption adds a tick of the clock, which a test's timer rounds up to a millisecond.
   expect pacer.ready_at == start + 120ms + 1us
   expect pacer.wait() == start + 121ms
-}
-
-// Real time passes between a clock's ticks. This keeps it in nanoseconds, and rounds it down when
-// it's read, as a real clock does.
-type FineTime { origin: MonotonicTime, nanos: Int, deadline: Int? = none }
-
-FineTime is Clock {
-  fn monotonic(self) -> MonotonicTime { @origin + @nanos / 1000 * 1us }
-  fn monotonic_micros(self) -> Int { @nanos / 1000 }
-  forward now
-}
-
-FineTime is Timer {
-  fn sleep(edit self, time: Duration) -> Timer.sleep {
-    end = @nanos + time.micros() * 1000
-    @nanos = min(end, @deadline else end)
-    if @nanos == end { :woke } else { :canceled }
-  }
-
-  forward block_core
 }
 
 test "the clock's rounding doesn't shorten a delay" {

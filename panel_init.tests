@@ -19,7 +19,10 @@ fn revision() -> Register {
   Register { name: "revision", address: 0x04, size: 2, delay: 3ms }
 }
 
-fn choosing(name: Str, take steps: List<Step>) -> Step { readback([], _ => Branch { name, steps }) }
+// A readback of no registers, which picks these steps on any panel.
+fn always_picking(name: Str, take steps: List<Step>) -> Step {
+  readback([], _ => Branch { name, steps })
+}
 
 fn Runner.send_all(edit self, commands: [Command]) { @run(() => commands.map(Step.send)) }
 

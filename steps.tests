@@ -110,7 +110,11 @@ test "a stop's place leads through the variants that it's inside" {
   var runner = Runner.new()
   expect runner.run(() => [
     command(0xb0),
-    choosing("outer", [command(0xb1), choosing("empty", []), choosing("inner", [command(0xb2)])]),
+    always_picking("outer", [
+      command(0xb1),
+      always_picking("empty", []),
+      always_picking("inner", [command(0xb2)]),
+    ]),
     command(0xb3),
   ]) fails Stopped {
     place,

@@ -1,5 +1,7 @@
 import sim
 import tasks
+import ./tests/helpers/fine_time { FineTime }
+import ./tests/helpers/outcomes { outcome }
 
 with PanelBus = answering([0x08])
 
@@ -32,12 +34,7 @@ fn answering(bytes: [u8]) -> FakePanel {
   FakePanel { answers: Map.of_pairs([(0x0a, bytes.map(byte => List.filled(1, byte)))]) }
 }
 
-fn Runner.outcome(edit self, setup: Setup) -> Text { @outcome_of(() => setup.steps()) }
-
-fn Runner.outcome_of(edit self, sequence: scope fn() -> List<Step>) -> Text {
-  @run(sequence) catch problem { return "{problem}" }
-  "up"
-}
+fn Runner.run_setup(edit self, setup: Setup) -> Text { outcome(edit self, () => setup.steps()) }
 
 // When each transfer of this kind reached the panel, in milliseconds from the start of the run.
 fn Runner.times_of(self, request: Request) -> List<Int> {
@@ -61,7 +58,7 @@ const never_ready: Str = "stopped at step 2: status (0x0a) is [08], wanted [80] 
 test "a wait reads until an answer matches, and then the sequence goes on"
     with PanelBus = answering([0x00, 0x00, 0x9c]) {
   var runner = Runner.new()
-  expect runner.outcome(Setup {}) == "up"
+  expect runner.run_setup(Setup {}) == "up"
   expect "{runner.log}".lines() == [
     "    0.000 ms  write 0x11",
     "  120.000 ms  read status (0x0a) [00]",
@@ -76,7 +73,7 @@ test "a wait reads until an answer matches, and then the sequence goes on"
 test "a wait with an all-zero mask of any length reads once"
     with PanelBus = answering([0x00, 0x00, 0x9c]) {
   var runner = Runner.new()
-  expect runner.outcome(Setup { mask: each<List<u8>>([], [0], [0, 0]) }) == "up"
+  expect runner.run_setup(Setup { mask: each<List<u8>>([], [0], [0, 0]) }) == "up"
   expect runner.read_times() == [120] and runner.write_times(0x29) == [120]
 }
 
@@ -118,7 +115,7 @@ test "a wait runs out when a read at or after its limit doesn't match" {
     (0s, [120]),
   )
   var runner = Runner.new()
-  expect runner.outcome(Setup { limit }) == never_ready
+  expect runner.run_setup(Setup { limit }) == never_ready
   expect runner.read_times() == reads and runner.write_times(0x29).is_empty()
   expect reads.last() == (Clock.monotonic() - runner.log.began).ms()
 }
@@ -135,7 +132,7 @@ test "a wait that runs out gives the register, the last answer, the mask and the
 
 test "a match counts, however late" with PanelBus = answering([0x08, 0x08, 0x08, 0x9c]) {
   var runner = Runner.new()
-  expect runner.outcome(Setup { limit: 25ms }) == "up"
+  expect runner.run_setup(Setup { limit: 25ms }) == "up"
   expect runner.write_times(0x29) == [150]
 }
 
@@ -150,7 +147,7 @@ test "reads are the longer of the interval and the delay apart, and only the del
     (3500us, [121, 132, 143], 148),
   )
   var runner = Runner.new()
-  expect runner.outcome(Setup { register: Register { ..status(), delay } }) == "up"
+  expect runner.run_setup(Setup { register: Register { ..status(), delay } }) == "up"
   expect runner.read_times() == reads and runner.write_times(0x29) == [display_on_at]
 }
 
@@ -158,7 +155,7 @@ test "the limit goes by when the reads start, and not by when they end" {
   PanelBus.transfer_time = 30ms
   (limit, reads) = each<(TimeLimit, List<Int>)>((40ms, [150, 190]), (41ms, [150, 190, 230]))
   var runner = Runner.new()
-  expect runner.outcome(Setup { limit }) == never_ready
+  expect runner.run_setup(Setup { limit }) == never_ready
   expect runner.read_times() == reads
 }
 
@@ -185,7 +182,7 @@ test "a wait needs an awake panel" with PanelBus = answering([0x80]) {
 test "a wait that runs out recovers, and starts again"
     with PanelBus = answering([0x00, 0x00, 0x9c]) {
   var runner = Runner.new()
-  expect runner.outcome(recovering()) == "up"
+  expect runner.run_setup(recovering()) == "up"
   expect "{runner.log}".lines() == [
     "    0.000 ms  write 0x11",
     "  120.000 ms  read status (0x0a) [00]",
@@ -201,7 +198,7 @@ test "a wait that runs out recovers, and starts again"
 
 test "each try has the whole limit, and the last one stops the run at the wait's own step" {
   var runner = Runner.new()
-  expect runner.outcome(recovering()) == never_ready
+  expect runner.run_setup(recovering()) == never_ready
   expect runner.read_times() == [120, 130, 255, 265, 390, 400]
   expect runner.write_times(0x01) == [130, 265] and runner.write_times(0x29).is_empty()
   expect runner.recoveries() == ["recovery 1 of 2", "recovery 2 of 2"]
@@ -219,7 +216,7 @@ test "a wait has no retries unless it's given some" {
 test "a recovery waits for the register's delay, and not for the interval" {
   register = Register { ..status(), delay: 4ms }
   var runner = Runner.new()
-  expect runner.outcome(Setup { register, limit: 10ms, retries: 1 }) == never_ready
+  expect runner.run_setup(Setup { register, limit: 10ms, retries: 1 }) == never_ready
   expect runner.read_times() == [120, 130, 134, 144]
   expect runner.log.entries[3] == Entry { at: 134ms, event: :recovery(1, 1) }
   expect Clock.monotonic() - runner.log.began == 148ms
@@ -229,21 +226,21 @@ test "a stop in a recovery ends the run, and its place only names that recovery"
   (failing, recovery) = each<(Size, Int)>((4, 1), (8, 2))
   PanelBus.failing_transfer = failing
   var runner = Runner.new()
-  expect runner.outcome(recovering())
+  expect runner.run_setup(recovering())
     == "stopped at step 2 > recovery {recovery} > step 2: couldn't write 0x11: no acknowledgment"
   expect PanelBus.transfers.size == failing + 1
 }
 
 test "a recovery that leaves the panel asleep stops the run at the wait" {
   var runner = Runner.new()
-  expect runner.outcome(Setup { ..recovering(), recovery: [soft_reset()] })
+  expect runner.run_setup(Setup { ..recovering(), recovery: [soft_reset()] })
     == "stopped at step 2: can't read status (0x0a) until a sleep-out has woken the panel"
   expect runner.read_times() == [120, 130] and runner.write_times(0x01) == [130]
 }
 
 test "a wait that runs out in a recovery ends the whole run" {
   var runner = Runner.new()
-  expect runner.outcome_of(() => [
+  expect outcome(edit runner, () => [
     sleep_out(120ms),
     recovering().wait_with([(Setup { limit: 0s }).wait()]),
   ])
@@ -273,12 +270,12 @@ test "a variant that's chosen in a recovery is listed, and later steps keep thei
   )
   PanelBus.failing_transfer = failing
   var runner = Runner.new()
-  outcome = runner.outcome_of(() => {
-    wait = (Setup { limit: 0s, retries: 2 }).wait_with([choosing("inner", [command(0xb0)])])
-    [sleep_out(120ms), choosing("outer", [wait, command(0xb1)]), command(0xb2)]
+  ended = outcome(edit runner, () => {
+    wait = (Setup { limit: 0s, retries: 2 }).wait_with([always_picking("inner", [command(0xb0)])])
+    [sleep_out(120ms), always_picking("outer", [wait, command(0xb1)]), command(0xb2)]
   })
 
-  expect outcome.starts_with("stopped at {place}: couldn't write")
+  expect ended.starts_with("stopped at {place}: couldn't write")
   expect runner.log.variants() == ["outer", "inner", "inner"]
 }
 
@@ -286,7 +283,7 @@ test "a short answer stops the run, and starts no recovery" {
   PanelBus.answers[0x0a] = [[0x00, 0x00], [0x80]]
   register = Register { ..status(), size: 2 }
   var runner = Runner.new()
-  expect runner.outcome(Setup { ..recovering(), register, mask: [0x80, 0], value: [0x80, 0] })
+  expect runner.run_setup(Setup { ..recovering(), register, mask: [0x80, 0], value: [0x80, 0] })
     == "stopped at step 2: status (0x0a) returned 1 byte instead of 2"
   expect PanelBus.transfers.size == 3 and runner.recoveries().is_empty()
 }
@@ -333,33 +330,16 @@ test "a deadline that passes during the last read starts no recovery"
 
 test "a long wait reads at every interval, up to its limit" {
   var runner = Runner.new()
-  expect runner.outcome(Setup { interval: 1ms, limit: 100s }) == never_ready
+  expect runner.run_setup(Setup { interval: 1ms, limit: 100s }) == never_ready
   expect runner.read_times() == List.filled_by(100_001, i => 120 + i)
 }
 
-// Only moves for a sleep. A test's own clock also moves after 8,192 transfers that take no time.
-type SteadyTime { origin: MonotonicTime, slept: Duration = 0s }
-
-SteadyTime is Clock {
-  fn monotonic(self) -> MonotonicTime { @origin + @slept }
-  fn monotonic_micros(self) -> Int { @slept.micros() }
-  forward now
-}
-
-SteadyTime is Timer {
-  fn sleep(edit self, time: Duration) -> Timer.sleep {
-    @slept += time
-    :woke
-  }
-
-  forward block_core
-}
-
 test "a wait uses every one of many retries" {
-  var runner = Runner.new(), time = SteadyTime { origin: Clock.monotonic() }
+  // A test's own clock would move after 8,192 transfers that take no time.
+  var runner = Runner.new(), time = FineTime { origin: Clock.monotonic() }
   var panel = answering([0x08])
   with Clock, Timer = edit time, PanelBus = edit panel {
-    expect runner.outcome(Setup { limit: 0s, retries: 10_000 }) == never_ready
+    expect runner.run_setup(Setup { limit: 0s, retries: 10_000 }) == never_ready
   }
 
   reads = runner.log.entries.filter(entry => entry.event is :read(_, _))
@@ -376,6 +356,6 @@ test "the largest limit and number of retries don't overflow"
     Setup { limit: 0s, retries: Int.max_value() },
   )
   var runner = Runner.new()
-  expect runner.outcome(setup) == "up"
+  expect runner.run_setup(setup) == "up"
   expect runner.read_times().size == 3
 }

@@ -74,7 +74,7 @@ fn sequence() -> List<Step> {
 }
 
 // Returns any stop, and whether the task had been interrupted by the end.
-fn outcome(edit runner: Runner) -> (Stopped?, Bool) {
+fn run_and_ask(edit runner: Runner) -> (Stopped?, Bool) {
   runner.run(sequence) catch stop { return (stop, tasks.is_canceled()) }
   (none, tasks.is_canceled())
 }
@@ -91,9 +91,9 @@ test "the log and the stop blame just what happened, and don't hide a delay" (
   var board = ScriptedBoard { turns: start + turns, free_at: Clock.monotonic() }
   (stop, was_interrupted) = with PanelBus = edit board {
     if is_cancel {
-      tasks.cancel_when(() => outcome(edit runner), () => _ = Timer.sleep(cut_off * 1ms))
+      tasks.cancel_when(() => run_and_ask(edit runner), () => _ = Timer.sleep(cut_off * 1ms))
     } else {
-      tasks.limit_waits(cut_off * 1ms, () => outcome(edit runner))
+      tasks.limit_waits(cut_off * 1ms, () => run_and_ask(edit runner))
     }
   }
 

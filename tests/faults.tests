@@ -3,6 +3,7 @@
 import panel_init { FakePanel, PanelBus, Register, Request, Runner, Step, Variant, command }
 import sim
 import tasks
+import ./helpers/outcomes { logged_transfers, outcome }
 
 with PanelBus = FakePanel {
   registers: Map.of_pairs([(0x04, [0x38, 0x21])]),
@@ -12,21 +13,13 @@ with PanelBus = FakePanel {
 
 fn sequence() -> List<Step> {
   id = Register { name: "ID", address: 0x04, size: 2, delay: 15ms }
+  gamma: List<Step> = [command(0xe0, [2], 30ms)]
+  b = Variant { name: "B", mask: [0xff, 0xf0], value: [0x38, 0x20], steps: gamma }
+  other = Variant { name: "other", mask: [0, 0], value: [0, 0], steps: [command(0xe1)] }
   [
     panel_init.reset(10ms),
     panel_init.sleep_out(120ms),
-    panel_init.by_id(
-      [id],
-      [
-        Variant {
-          name: "B",
-          mask: [0xff, 0xf0],
-          value: [0x38, 0x20],
-          steps: [command(0xe0, [2], 30ms)],
-        },
-        Variant { name: "other", mask: [0, 0], value: [0, 0], steps: [command(0xe1)] },
-      ],
-    ),
+    panel_init.by_id([id], [b, other]) catch _ { panic("the masks fit") },
     command(0x29, delay: 20ms),
   ]
 }
@@ -44,18 +37,7 @@ fn needed_after(request: Request) -> Duration {
 
 // Checks the latest run's log against the transfers that the panel saw, from the one at `first`.
 fn expect_a_true_log(runner: Runner, first: Size) {
-  logged = runner.log.entries.filter_map(entry => {
-    request: Request = match entry.event {
-      :wrote(sent) | :write_failed(sent) | :write_interrupted(sent) | :optional_failed(sent, _) =>
-        :write(sent.code, sent.parameters)
-      :read(register, _) | :read_failed(register) | :read_interrupted(register) =>
-        :read(register.address, register.size)
-      :chose(_) | :recovery(_, _) => return none
-    }
-
-    (request, runner.log.began + entry.at)
-  })
-
+  logged = logged_transfers(runner)
   seen = PanelBus.transfers[first..].map(transfer => (transfer.request, transfer.started))
   expect logged.first_items(seen.size) == seen
 
@@ -129,14 +111,8 @@ test "a cancel stops the run at the step that it's in, with a true log" {
     (209ms, "step 4", 5),
   )
   var runner = Runner.new()
-  outcome = {
-    tasks.cancel_when(() => runner.run(sequence), () => _ = Timer.sleep(time))
-    "finished"
-  } catch stop {
-    "{stop}"
-  }
-
-  expect outcome == "stopped at {place}: the run was canceled or ran out of time"
+  expect tasks.cancel_when(() => outcome(edit runner, sequence), () => _ = Timer.sleep(time))
+    == "stopped at {place}: the run was canceled or ran out of time"
   expect PanelBus.transfers.size == transfers
   expect_a_true_log(runner, 0)
   expect_a_clean_finish(edit runner)

@@ -6,6 +6,7 @@ import panel_init {
 }
 import sim
 import tasks
+import ./helpers/outcomes { lines, outcome }
 
 with PanelBus = rev_b_panel()
 
@@ -19,19 +20,12 @@ fn unlocking(optional: Bool) -> List<Step> {
   [sleep_out(120ms), command(0xb9, [0xff, 0x83], 10ms, optional), command(0x29)]
 }
 
-fn choosing(delay: panel_init.Delay = 0s) -> List<Step> {
+fn identifying(delay: panel_init.Delay = 0s) -> List<Step> {
   id = Register { name: "ID", address: 0x04, size: 2, delay }
   steps: List<Step> = [command(0xe0, [0x0d, 0x2e], 10ms)]
   rev_b = Variant { name: "rev B", mask: [0xff, 0xf0], value: [0x38, 0x20], steps }
   [sleep_out(120ms), by_id([id], [rev_b]) catch _ { panic("the mask fits") }]
 }
-
-fn outcome(edit runner: Runner, sequence: scope fn() -> List<Step>) -> Text {
-  runner.run(sequence) catch stop { return "{stop}" }
-  "up"
-}
-
-fn lines(runner: Runner) -> List<Text> { runner.log.entries.map(entry => "{entry}") }
 
 // Hangs on every read and every write of 0xb9, and gives up after 5 ms by a time limit of its own.
 type ImpatientBoard { says_canceled: Bool }
@@ -78,7 +72,7 @@ test "any other transfer that the driver times out on stops the run as a failure
     == "stopped at step 2: couldn't write 0xb9 [ff 83]: the driver timed out"
   expect lines(runner).last() == "  120.000 ms  write 0xb9 [ff 83] failed"
 
-  expect outcome(edit runner, () => choosing())
+  expect outcome(edit runner, () => identifying())
     == "stopped at step 2: couldn't read ID (0x04): the driver timed out"
   expect lines(runner).last() == "  120.000 ms  read ID (0x04) failed"
 }
@@ -102,7 +96,7 @@ test "a stop says so if a cancel cuts short the delay of a short read" {
   PanelBus.registers[0x04] = [0x38]
   var runner = Runner.new()
   expect tasks.cancel_when(
-    () => outcome(edit runner, () => choosing(15ms)),
+    () => outcome(edit runner, () => identifying(15ms)),
     () => _ = Timer.sleep(125ms),
   )
     == "stopped at step 2: ID (0x04) returned 1 byte instead of 2; interrupted before its delay had elapsed"
@@ -148,7 +142,7 @@ test "a transfer that a deadline cuts short is logged as interrupted" {
   )
   var runner = Runner.new()
   expect tasks.limit_waits(126ms, () => outcome(edit runner, () => {
-    if is_read { choosing() } else { unlocking(optional: true) }
+    if is_read { identifying() } else { unlocking(optional: true) }
   })) == "stopped at step 2: the run was canceled or ran out of time"
 
   expect lines(runner).last() == line

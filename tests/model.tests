@@ -5,6 +5,7 @@ import sim
 import panel_init {
   Choice, Command, FakePanel, PanelBus, Place, Register, Request, Runner, Step, Stopped, Variant,
 }
+import ./helpers/outcomes { logged_transfers }
 
 // These are tiny so that variants often match and overlap, and few runs stop early.
 type Bits = u8 where it <= 3
@@ -241,23 +242,6 @@ fn real_outcome(edit runner: Runner, items: [Item]) -> Halt? {
   none
 }
 
-// Each of the log's transfers, with the time that it gives for it.
-fn logged(runner: Runner) -> List<(Request, MonotonicTime)> {
-  runner.log.entries.filter_map(entry => {
-    request: Request = match entry.event {
-      :wrote(command)
-        | :write_failed(command)
-        | :write_interrupted(command)
-        | :optional_failed(command, _) => :write(command.code, command.parameters)
-      :read(register, _) | :read_failed(register) | :read_interrupted(register) =>
-        :read(register.address, register.size)
-      :chose(_) | :recovery(_, _) => return none
-    }
-
-    (request, runner.log.began + entry.at)
-  })
-}
-
 test "a run does what the model says, and waits no longer than it has to" (
   board: Board,
   rest: List<Item>,
@@ -296,7 +280,8 @@ fn expect_the_model(board: Board, items: [Item]) {
       .filter(entry => entry.event is :recovery(_, _))
       .map(entry => "{entry.event}")
     == model.recoveries
-  expect logged(runner) == panel.transfers.map(transfer => (transfer.request, transfer.started))
+  expect logged_transfers(runner)
+    == panel.transfers.map(transfer => (transfer.request, transfer.started))
   if panel.transfers.last() is some(last) {
     expect panel.gaps() + [Clock.monotonic() - last.ended] == model.delays
   }

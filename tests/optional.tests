@@ -6,6 +6,7 @@ import panel_init {
 }
 import sim
 import tasks
+import ./helpers/outcomes { lines, outcome }
 
 with PanelBus = refusing([0xb9])
 
@@ -33,13 +34,6 @@ fn rev_b(take steps: List<Step>) -> Step {
   variant = Variant { name: "rev B", mask: [0xf0], value: [0x20], steps }
   by_id([Register { name: "ID", address: 0x04 }], [variant]) catch _ { panic("the mask fits") }
 }
-
-fn outcome(edit runner: Runner, sequence: scope fn() -> List<Step>) -> Text {
-  runner.run(sequence) catch problem { return "{problem}" }
-  "up"
-}
-
-fn lines(runner: Runner) -> List<Text> { runner.log.entries.map(entry => "{entry}") }
 
 const refusal: Str = "write 0xb9 [ff 83] failed (optional): no acknowledgment"
 const interruption: Str = "stopped at step 2: the run was canceled or ran out of time"
