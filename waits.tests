@@ -28,9 +28,8 @@ fn Setup.wait_with(self, take recovery: List<Step>) -> Step {
 
 fn Setup.steps(self) -> List<Step> { [sleep_out(120ms), @wait(), command(0x29)] }
 
-// A panel whose status register gives these answers. It also makes the test's times exact.
+// A panel whose status register gives these answers.
 fn answering(bytes: [u8]) -> FakePanel {
-  sim.set_max_delay(0ms)
   FakePanel { answers: Map.of_pairs([(0x0a, bytes.map(byte => List.filled(1, byte)))]) }
 }
 
@@ -57,6 +56,7 @@ const never_ready: Str = "stopped at step 2: status (0x0a) is [08], wanted [80] 
 
 test "a wait reads until an answer matches, and then the sequence goes on"
     with PanelBus = answering([0x00, 0x00, 0x9c]) {
+  sim.set_max_delay(0ms)
   var runner = Runner.new()
   expect runner.run_setup(Setup {}) == "up"
   expect "{runner.log}".lines() == [
@@ -72,6 +72,7 @@ test "a wait reads until an answer matches, and then the sequence goes on"
 
 test "a wait with an all-zero mask of any length reads once"
     with PanelBus = answering([0x00, 0x00, 0x9c]) {
+  sim.set_max_delay(0ms)
   var runner = Runner.new()
   expect runner.run_setup(Setup { mask: each<List<u8>>([], [0], [0, 0]) }) == "up"
   expect runner.read_times() == [120] and runner.write_times(0x29) == [120]
@@ -94,6 +95,7 @@ test "a wait of the wrong length is refused before anything is sent" {
 
 test "a readback's function may build a wait, and a bad one stops the run at that readback"
     with PanelBus = answering([0x80]) {
+  sim.set_max_delay(0ms)
   var runner = Runner.new()
   expect runner.run(() => [
     sleep_out(120ms),
@@ -107,6 +109,7 @@ test "a readback's function may build a wait, and a bad one stops the run at tha
 }
 
 test "a wait runs out when a read at or after its limit doesn't match" {
+  sim.set_max_delay(0ms)
   (limit, reads) = each<(TimeLimit, List<Int>)>(
     (25ms, [120, 130, 140, 150]),
     (20001us, [120, 130, 140, 150]),
@@ -122,6 +125,7 @@ test "a wait runs out when a read at or after its limit doesn't match" {
 
 test "a wait that runs out gives the register, the last answer, the mask and the value"
     with PanelBus = answering([0x01, 0x02]) {
+  sim.set_max_delay(0ms)
   setup = Setup { mask: [0xf0], value: [0x9c], limit: 10ms }
   reason =
     Reason.not_ready(NotReady { register: status(), answer: [2], mask: [0xf0], value: [0x9c] })
@@ -131,6 +135,7 @@ test "a wait that runs out gives the register, the last answer, the mask and the
 }
 
 test "a match counts, however late" with PanelBus = answering([0x08, 0x08, 0x08, 0x9c]) {
+  sim.set_max_delay(0ms)
   var runner = Runner.new()
   expect runner.run_setup(Setup { limit: 25ms }) == "up"
   expect runner.write_times(0x29) == [150]
@@ -138,6 +143,7 @@ test "a match counts, however late" with PanelBus = answering([0x08, 0x08, 0x08,
 
 test "reads are the longer of the interval and the delay apart, and only the delay follows them"
     with PanelBus = answering([0x00, 0x00, 0x9c]) {
+  sim.set_max_delay(0ms)
   PanelBus.transfer_time = 1ms
   (delay, reads, display_on_at) = each<(Delay, List<Int>, Int)>(
     (15ms, [121, 137, 153], 169),
@@ -152,6 +158,7 @@ test "reads are the longer of the interval and the delay apart, and only the del
 }
 
 test "the limit goes by when the reads start, and not by when they end" {
+  sim.set_max_delay(0ms)
   PanelBus.transfer_time = 30ms
   (limit, reads) = each<(TimeLimit, List<Int>)>((40ms, [150, 190]), (41ms, [150, 190, 230]))
   var runner = Runner.new()
@@ -160,6 +167,8 @@ test "the limit goes by when the reads start, and not by when they end" {
 }
 
 test "a deadline between reads stops the run, which only owes the register's delay" {
+  sim.set_max_delay(0ms)
+
   // An interrupted delay gains a tick of the clock, which a test's timer rounds up.
   (delay, next_at) = each<(Delay, Int)>((0s, 0), (4ms, 0), (7ms, 3))
   setup = Setup { register: Register { ..status(), delay }, recovery: restart(), retries: 2 }
@@ -181,6 +190,7 @@ test "a wait needs an awake panel" with PanelBus = answering([0x80]) {
 
 test "a wait that runs out recovers, and starts again"
     with PanelBus = answering([0x00, 0x00, 0x9c]) {
+  sim.set_max_delay(0ms)
   var runner = Runner.new()
   expect runner.run_setup(recovering()) == "up"
   expect "{runner.log}".lines() == [
@@ -197,6 +207,7 @@ test "a wait that runs out recovers, and starts again"
 }
 
 test "each try has the whole limit, and the last one stops the run at the wait's own step" {
+  sim.set_max_delay(0ms)
   var runner = Runner.new()
   expect runner.run_setup(recovering()) == never_ready
   expect runner.read_times() == [120, 130, 255, 265, 390, 400]
@@ -214,6 +225,7 @@ test "a wait has no retries unless it's given some" {
 }
 
 test "a recovery waits for the register's delay, and not for the interval" {
+  sim.set_max_delay(0ms)
   register = Register { ..status(), delay: 4ms }
   var runner = Runner.new()
   expect runner.run_setup(Setup { register, limit: 10ms, retries: 1 }) == never_ready
@@ -223,6 +235,7 @@ test "a recovery waits for the register's delay, and not for the interval" {
 }
 
 test "a stop in a recovery ends the run, and its place only names that recovery" {
+  sim.set_max_delay(0ms)
   (failing, recovery) = each<(Size, Int)>((4, 1), (8, 2))
   PanelBus.failing_transfer = failing
   var runner = Runner.new()
@@ -232,6 +245,7 @@ test "a stop in a recovery ends the run, and its place only names that recovery"
 }
 
 test "a recovery that leaves the panel asleep stops the run at the wait" {
+  sim.set_max_delay(0ms)
   var runner = Runner.new()
   expect runner.run_setup(Setup { ..recovering(), recovery: [soft_reset()] })
     == "stopped at step 2: can't read status (0x0a) until a sleep-out has woken the panel"
@@ -239,6 +253,7 @@ test "a recovery that leaves the panel asleep stops the run at the wait" {
 }
 
 test "a wait that runs out in a recovery ends the whole run" {
+  sim.set_max_delay(0ms)
   var runner = Runner.new()
   expect outcome(edit runner, () => [
     sleep_out(120ms),
@@ -329,6 +344,7 @@ test "a deadline that passes during the last read starts no recovery"
 }
 
 test "a long wait reads at every interval, up to its limit" {
+  sim.set_max_delay(0ms)
   var runner = Runner.new()
   expect runner.run_setup(Setup { interval: 1ms, limit: 100s }) == never_ready
   expect runner.read_times() == List.filled_by(100_001, i => 120 + i)

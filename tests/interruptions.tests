@@ -10,9 +10,7 @@ import ./helpers/outcomes { lines, outcome }
 
 with PanelBus = rev_b_panel()
 
-// It also makes the test's times exact.
 fn rev_b_panel() -> FakePanel {
-  sim.set_max_delay(0ms)
   FakePanel { registers: Map.of_pairs([(0x04, [0x38, 0x21])]) }
 }
 
@@ -45,13 +43,9 @@ ImpatientBoard is PanelBus {
 
 fn hang() { _ = tasks.limit_waits(5ms, () => Timer.sleep(1h)) }
 
-fn impatient_board() -> ImpatientBoard {
-  sim.set_max_delay(0ms)
-  ImpatientBoard { says_canceled: each(false, true) }
-}
-
 test "an optional command that the driver times out on is logged, listed and passed over"
-    with PanelBus = impatient_board() {
+    with PanelBus = ImpatientBoard { says_canceled: each(false, true) } {
+  sim.set_max_delay(0ms)
   var runner = Runner.new()
   expect outcome(edit runner, () => unlocking(optional: true)) == "up"
 
@@ -66,7 +60,8 @@ test "an optional command that the driver times out on is logged, listed and pas
 }
 
 test "any other transfer that the driver times out on stops the run as a failure"
-    with PanelBus = impatient_board() {
+    with PanelBus = ImpatientBoard { says_canceled: each(false, true) } {
+  sim.set_max_delay(0ms)
   var runner = Runner.new()
   expect outcome(edit runner, () => unlocking(optional: false))
     == "stopped at step 2: couldn't write 0xb9 [ff 83]: the driver timed out"
@@ -80,6 +75,7 @@ test "any other transfer that the driver times out on stops the run as a failure
 const refused_sleep_out: Str = "stopped at step 1: couldn't write 0x11: no acknowledgment"
 
 test "a stop says so if a deadline cuts short the delay of a refused command" {
+  sim.set_max_delay(0ms)
   PanelBus.refused_codes = [0x11]
   var runner = Runner.new()
   expect tasks.limit_waits(10ms, () => outcome(edit runner, () => [sleep_out(120ms)]))
@@ -93,6 +89,7 @@ test "a stop says so if a deadline cuts short the delay of a refused command" {
 }
 
 test "a stop says so if a cancel cuts short the delay of a short read" {
+  sim.set_max_delay(0ms)
   PanelBus.registers[0x04] = [0x38]
   var runner = Runner.new()
   expect tasks.cancel_when(
@@ -103,13 +100,15 @@ test "a stop says so if a cancel cuts short the delay of a short read" {
 }
 
 test "a deadline in the delay after the driver's own timeout isn't blamed for it"
-    with PanelBus = impatient_board() {
+    with PanelBus = ImpatientBoard { says_canceled: each(false, true) } {
+  sim.set_max_delay(0ms)
   var runner = Runner.new()
   expect tasks.limit_waits(each(126ms, 130ms), () => outcome(edit runner, () => unlocking(false)))
     == "stopped at step 2: couldn't write 0xb9 [ff 83]: the driver timed out; interrupted before its delay had elapsed"
 }
 
 test "a program can tell whether a stop was interrupted, whatever its reason" {
+  sim.set_max_delay(0ms)
   (refused, deadline) = (each(false, true), each(10ms, 1s))
   PanelBus.refused_codes = if refused { [0x11] } else { [0x29] }
   var runner = Runner.new()
@@ -125,6 +124,7 @@ test "a program can tell whether a stop was interrupted, whatever its reason" {
 }
 
 test "a transfer that a deadline keeps from the driver isn't logged as failed" {
+  sim.set_max_delay(0ms)
   var runner = Runner.new()
   expect tasks.limit_waits(0s, () => outcome(edit runner, () => [
     command(0x3a, [0x55]),
@@ -135,6 +135,7 @@ test "a transfer that a deadline keeps from the driver isn't logged as failed" {
 }
 
 test "a transfer that a deadline cuts short is logged as interrupted" {
+  sim.set_max_delay(0ms)
   PanelBus.transfer_time = 4ms
   (is_read, line) = each<(Bool, Str)>(
     (false, "  124.000 ms  write 0xb9 [ff 83] interrupted"),

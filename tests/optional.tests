@@ -10,9 +10,7 @@ import ./helpers/outcomes { lines, outcome }
 
 with PanelBus = refusing([0xb9])
 
-// It also makes the test's times exact.
 fn refusing(codes: [u8]) -> FakePanel {
-  sim.set_max_delay(0ms)
   FakePanel { registers: Map.of_pairs([(0x04, [0x21])]), refused_codes: codes }
 }
 
@@ -39,6 +37,7 @@ const refusal: Str = "write 0xb9 [ff 83] failed (optional): no acknowledgment"
 const interruption: Str = "stopped at step 2: the run was canceled or ran out of time"
 
 test "an optional command that's sent is logged like any other" with PanelBus = refusing([]) {
+  sim.set_max_delay(0ms)
   var runner = Runner.new()
   runner.run(usual)
   expect lines(runner) == [
@@ -52,6 +51,7 @@ test "an optional command that's sent is logged like any other" with PanelBus = 
 }
 
 test "an optional command that's refused is logged and listed, and the run goes on" {
+  sim.set_max_delay(0ms)
   var runner = Runner.new()
   runner.run(usual)
   expect lines(runner) == [
@@ -66,6 +66,7 @@ test "an optional command that's refused is logged and listed, and the run goes 
 }
 
 test "a command without the mark still stops the run" {
+  sim.set_max_delay(0ms)
   var runner = Runner.new()
   expect outcome(edit runner, () => around(command(0xb9, [0xff, 0x83])))
     == "stopped at step 2: couldn't write 0xb9 [ff 83]: no acknowledgment"
@@ -107,6 +108,7 @@ fn unlocking_until_ready() -> List<Step> {
 }
 
 test "each failure in a recovery is listed, and the next run starts a new list" {
+  sim.set_max_delay(0ms)
   PanelBus.answers[0x0a] = [[0x00], [0x00], [0x9c]]
   var runner = Runner.new()
   runner.run(unlocking_until_ready)
@@ -127,6 +129,7 @@ test "each failure in a recovery is listed, and the next run starts a new list" 
 }
 
 test "an optional command that a deadline or a cancel cuts short stops the run, and isn't listed" {
+  sim.set_max_delay(0ms)
   PanelBus.transfer_time = 4ms
   var runner = Runner.new()
   ended = if each(true, false) {
@@ -141,6 +144,7 @@ test "an optional command that a deadline or a cancel cuts short stops the run, 
 }
 
 test "a malformed answer to an optional command counts as a failure" {
+  sim.set_max_delay(0ms)
   PanelBus.write.answer_next(:malformed)
   var runner = Runner.new()
   runner.run(() => [unlock_step(), command(0x29)])
@@ -152,12 +156,14 @@ test "a malformed answer to an optional command counts as a failure" {
 }
 
 test "an optional command that failed still gets its delay" {
+  sim.set_max_delay(0ms)
   var runner = Runner.new()
   runner.run(() => around(unlock_step(7ms)))
   expect PanelBus.gaps() == [120ms, 7ms, 10ms]
 }
 
 test "a deadline in a failed optional command's delay stops the run, and the command is listed" {
+  sim.set_max_delay(0ms)
   var runner = Runner.new()
   expect tasks.limit_waits(123ms, () => outcome(edit runner, () => around(unlock_step(7ms))))
     == interruption
