@@ -1,6 +1,7 @@
 import sim
 import tasks
 import ./tests/helpers/fine_time { FineTime }
+import ./tests/helpers/outcomes { interrupt_after }
 
 test "a rest lasts as long as its delay, and leaves nothing to wait for" {
   sim.set_max_delay(0ms)
@@ -66,12 +67,7 @@ fn is_interrupted_after(works: Bool) -> Bool {
 fn expect_only_earlier_interruptions_to_count() {
   sim.set_max_delay(0ms)
   (time, works) = (each(4ms, 6ms, 7ms), each(false, true))
-  said = if each(false, true) {
-    tasks.limit_waits(time, () => is_interrupted_after(works))
-  } else {
-    tasks.cancel_when(() => is_interrupted_after(works), () => _ = Timer.sleep(time))
-  }
-
+  said = interrupt_after(time, is_cancel: each(false, true), () => is_interrupted_after(works))
   expect said == (time < 5ms)
 }
 

@@ -1,14 +1,12 @@
 import sim
 import tasks
+import ./tests/helpers/outcomes { events, stop_at }
 
 with PanelBus = two_register_panel()
 
 fn two_register_panel() -> FakePanel {
   FakePanel { registers: Map.of_pairs([(0xda, [0x38]), (0x04, [0x21, 0x07])]), wake_time: 120ms }
 }
-
-fn events(runner: Runner) -> List<Event> { runner.log.entries.map(entry => entry.event) }
-fn stop_at(step: Size, take reason: Reason) -> Stopped { Stopped { place: Place { step }, reason } }
 
 fn soft_reset() -> Command { Command { code: 0x01, delay: 5ms } }
 fn pixel_format() -> Command { Command { code: 0x3a, parameters: [0x55] } }

@@ -1,5 +1,6 @@
 import sim
 import tasks
+import ./tests/helpers/outcomes { events, stop_at }
 
 with PanelBus = two_register_panel()
 

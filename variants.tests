@@ -1,3 +1,5 @@
+import ./tests/helpers/outcomes { stop_at }
+
 with PanelBus = two_register_panel()
 
 // A variant that announces itself by sending its name.

@@ -1,52 +1,15 @@
 import sim
 import tasks
 import ./tests/helpers/fine_time { FineTime }
-import ./tests/helpers/outcomes { outcome }
+import ./tests/helpers/outcomes { events, outcome, stop_at, times_of }
+import ./tests/helpers/samples { Setup, answering, recovering, restart, status }
 
 with PanelBus = answering([0x08])
 
-fn status() -> Register { Register { name: "status", address: 0x0a } }
-
-// A sleep-out, a wait and the command 0x29, which each test changes in some way.
-data Setup {
-  register: Register = status(),
-  mask: List<u8> = [0x80],
-  value: List<u8> = [0x80],
-  interval: Interval = 10ms,
-  limit: TimeLimit = 50ms,
-  recovery: List<Command> = [],
-  retries: Retries = 0,
-}
-
-fn Setup.wait(self) -> Step { @wait_with(@recovery.map(Step.send)) }
-
-fn Setup.wait_with(self, take recovery: List<Step>) -> Step {
-  wait_until(@register, @mask, @value, @interval, @limit, recovery, @retries) catch _ {
-    panic("each mask fits")
-  }
-}
-
-fn Setup.steps(self) -> List<Step> { [sleep_out(120ms), @wait(), command(0x29)] }
-
-// A panel whose status register gives these answers.
-fn answering(bytes: [u8]) -> FakePanel {
-  FakePanel { answers: Map.of_pairs([(0x0a, bytes.map(byte => List.filled(1, byte)))]) }
-}
-
 fn Runner.run_setup(edit self, setup: Setup) -> Text { outcome(edit self, () => setup.steps()) }
 
-// When each transfer of this kind reached the panel, in milliseconds from the start of the run.
-fn Runner.times_of(self, request: Request) -> List<Int> {
-  PanelBus.transfers
-    .filter(transfer => transfer.request == request)
-    .map(transfer => (transfer.started - @log.began).ms())
-}
-
-fn Runner.read_times(self) -> List<Int> { @times_of(:read(0x0a, 1)) }
-fn Runner.write_times(self, code: u8) -> List<Int> { @times_of(:write(code, [])) }
-
-fn restart() -> List<Command> { [soft_reset(), Command { code: 0x11, delay: 120ms }] }
-fn recovering() -> Setup { Setup { limit: 10ms, recovery: restart(), retries: 2 } }
+fn Runner.read_times(self) -> List<Int> { times_of(self, :read(0x0a, 1)) }
+fn Runner.write_times(self, code: u8) -> List<Int> { times_of(self, :write(code, [])) }
 
 fn Runner.recoveries(self) -> List<Text> {
   events(self).filter(event => event is :recovery(_, _)).map(event => "{event}")

@@ -4,6 +4,7 @@
 import panel_init { PanelBus, Register, RegisterSize, Runner, Step, Stopped, command }
 import sim
 import tasks
+import ./helpers/outcomes { interrupt_after }
 
 type Millis = Int where 0 <= it <= 4
 type CutOff = Int where 0 <= it <= 40
@@ -90,11 +91,7 @@ test "the log and the stop blame just what happened, and don't hide a delay" (
   var runner = Runner.new()
   var board = ScriptedBoard { turns: start + turns, free_at: Clock.monotonic() }
   (stop, was_interrupted) = with PanelBus = edit board {
-    if is_cancel {
-      tasks.cancel_when(() => run_and_ask(edit runner), () => _ = Timer.sleep(cut_off * 1ms))
-    } else {
-      tasks.limit_waits(cut_off * 1ms, () => run_and_ask(edit runner))
-    }
+    interrupt_after(cut_off * 1ms, is_cancel, () => run_and_ask(edit runner))
   }
 
   logged = runner.log.entries.filter_map(entry => match entry.event {

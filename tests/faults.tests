@@ -1,39 +1,15 @@
 // The delays as the panel sees them, when runs are cut short and retried on a faulty bus.
 
-import panel_init { FakePanel, PanelBus, Register, Request, Runner, Step, Variant, command }
+import panel_init { PanelBus, Runner, Step, command }
 import sim
 import tasks
 import ./helpers/outcomes { logged_transfers, outcome }
-
-with PanelBus = FakePanel {
-  registers: Map.of_pairs([(0x04, [0x38, 0x21])]),
-  wake_time: 120ms,
-  transfer_time: 3ms,
+import ./helpers/slow_bring_up {
+  expect_a_clean_finish, expect_a_clean_finish_after_waits, lenient_sequence, sequence, slow_panel,
+  stuck_sequence,
 }
 
-fn sequence() -> List<Step> {
-  id = Register { name: "ID", address: 0x04, size: 2, delay: 15ms }
-  gamma: List<Step> = [command(0xe0, [2], 30ms)]
-  b = Variant { name: "B", mask: [0xff, 0xf0], value: [0x38, 0x20], steps: gamma }
-  other = Variant { name: "other", mask: [0, 0], value: [0, 0], steps: [command(0xe1)] }
-  [
-    panel_init.reset(10ms),
-    panel_init.sleep_out(120ms),
-    panel_init.by_id([id], [b, other]) catch _ { panic("the masks fit") },
-    command(0x29, delay: 20ms),
-  ]
-}
-
-fn needed_after(request: Request) -> Duration {
-  match request {
-    :write(0x01, _) => 10ms
-    :write(0x11, _) => 120ms
-    :read(0x04, _) => 15ms
-    :write(0xe0, _) => 30ms
-    :write(0x29, _) => 20ms
-    else => panic("this panel should never be sent {request}")
-  }
-}
+with PanelBus = slow_panel()
 
 // Checks the latest run's log against the transfers that the panel saw, from the one at `first`.
 fn expect_a_true_log(runner: Runner, first: Size) {
@@ -47,13 +23,6 @@ fn expect_a_true_log(runner: Runner, first: Size) {
     expect logged.size == seen.size + 1
     expect runner.log.entries.last()?.event is some(:write_interrupted(_) | :read_interrupted(_))
   }
-}
-
-fn expect_a_clean_finish(edit runner: Runner) {
-  runner.run(sequence)
-  expect runner.log.variants() == ["B"]
-  requests = PanelBus.requests()
-  for i, gap in PanelBus.gaps() { expect gap >= needed_after(requests[i]) }
 }
 
 test "no delay is shortened, whenever a deadline ends the runs before" (deadlines: List<u8>) {
@@ -128,22 +97,6 @@ test "a run that's already canceled sends nothing" {
   expect PanelBus.transfers.is_empty()
 }
 
-// The panel never says that it's ready, so a whole run has three tries and two recoveries.
-fn stuck_sequence() -> List<Step> {
-  status = Register { name: "status", address: 0x04, size: 2, delay: 15ms }
-  restart: List<Step> = [panel_init.reset(10ms), panel_init.sleep_out(120ms)]
-  [
-    panel_init.sleep_out(120ms),
-    panel_init.wait_until(status, [0x80, 0], [0x80, 0], 20ms, 20ms, restart, retries: 2),
-    command(0x29, delay: 20ms),
-  ]
-}
-
-fn expect_a_clean_finish_after_waits(edit runner: Runner) {
-  expect not PanelBus.requests().has(:write(0x29, []))
-  expect_a_clean_finish(edit runner)
-}
-
 type StuckMillis = Int where 0 <= it <= 550
 
 test "no delay is shortened, wherever a deadline ends a wait or a recovery" (
@@ -185,11 +138,6 @@ test "a stuck panel is never taken for ready when the bus loses and delays trans
   })
 
   expect_a_clean_finish_after_waits(edit runner)
-}
-
-// The usual sequence, after two optional commands.
-fn lenient_sequence() -> List<Step> {
-  [command(0xe0, [1], 30ms, optional: true), panel_init.reset(10ms, optional: true)] + sequence()
 }
 
 // A test that looks at a port's calls has to keep them all, so it can't make thousands of runs.

@@ -1,47 +1,12 @@
 // Tells a deadline or a cancel from a failure on the bus, alone and when they come together.
 
-import panel_init {
-  Command, FakePanel, PanelBus, Register, RegisterSize, Runner, Step, Variant, by_id, command,
-  sleep_out,
-}
+import panel_init { Command, PanelBus, Runner, command, sleep_out }
 import sim
 import tasks
 import ./helpers/outcomes { lines, outcome }
+import ./helpers/samples { ImpatientBoard, identifying, rev_b_panel, unlocking }
 
 with PanelBus = rev_b_panel()
-
-fn rev_b_panel() -> FakePanel {
-  FakePanel { registers: Map.of_pairs([(0x04, [0x38, 0x21])]) }
-}
-
-fn unlocking(optional: Bool) -> List<Step> {
-  [sleep_out(120ms), command(0xb9, [0xff, 0x83], 10ms, optional), command(0x29)]
-}
-
-fn identifying(delay: panel_init.Delay = 0s) -> List<Step> {
-  id = Register { name: "ID", address: 0x04, size: 2, delay }
-  steps: List<Step> = [command(0xe0, [0x0d, 0x2e], 10ms)]
-  rev_b = Variant { name: "rev B", mask: [0xff, 0xf0], value: [0x38, 0x20], steps }
-  [sleep_out(120ms), by_id([id], [rev_b]) catch _ { panic("the mask fits") }]
-}
-
-// Hangs on every read and every write of 0xb9, and gives up after 5 ms by a time limit of its own.
-type ImpatientBoard { says_canceled: Bool }
-
-ImpatientBoard is PanelBus {
-  fn write(self, code: u8, _parameters: [u8]) -> PanelBus.write {
-    if code != 0xb9 { return :sent }
-    hang()
-    if @says_canceled { :canceled } else { :timed_out }
-  }
-
-  fn read(self, _address: u8, _size: RegisterSize) -> PanelBus.read {
-    hang()
-    if @says_canceled { :canceled } else { :timed_out }
-  }
-}
-
-fn hang() { _ = tasks.limit_waits(5ms, () => Timer.sleep(1h)) }
 
 test "an optional command that the driver times out on is logged, listed and passed over"
     with PanelBus = ImpatientBoard { says_canceled: each(false, true) } {

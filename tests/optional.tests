@@ -1,37 +1,17 @@
 // Commands that are marked optional, on panels that refuse them.
 
 import panel_init {
-  Command, Entry, FakePanel, PanelBus, Register, RegisterSize, Runner, Step, Variant, by_id,
-  command, reset, sleep_in, sleep_out, wait_until,
+  Entry, PanelBus, Register, RegisterSize, Runner, Step, command, reset, sleep_in, sleep_out,
+  wait_until,
 }
 import sim
 import tasks
 import ./helpers/outcomes { lines, outcome }
+import ./helpers/samples { around, choice, refusing, rev_b, unlock, unlock_step }
 
 with PanelBus = refusing([0xb9])
 
-fn refusing(codes: [u8]) -> FakePanel {
-  FakePanel { registers: Map.of_pairs([(0x04, [0x21])]), refused_codes: codes }
-}
-
-fn unlock(delay: panel_init.Delay = 0s) -> Command {
-  Command { code: 0xb9, parameters: [0xff, 0x83], delay }
-}
-
-fn unlock_step(delay: panel_init.Delay = 0s) -> Step {
-  command(0xb9, [0xff, 0x83], delay, optional: true)
-}
-
-fn around(take second: Step) -> List<Step> {
-  [sleep_out(120ms), second, command(0x3a, [0x55], 10ms), command(0x29)]
-}
-
 fn usual() -> List<Step> { around(unlock_step()) }
-
-fn rev_b(take steps: List<Step>) -> Step {
-  variant = Variant { name: "rev B", mask: [0xf0], value: [0x20], steps }
-  by_id([Register { name: "ID", address: 0x04 }], [variant]) catch _ { panic("the mask fits") }
-}
 
 const refusal: Str = "write 0xb9 [ff 83] failed (optional): no acknowledgment"
 const interruption: Str = "stopped at step 2: the run was canceled or ran out of time"
@@ -94,7 +74,7 @@ test "a variant goes on after its optional command fails" {
   var runner = Runner.new()
   expect outcome(edit runner, () => [
     sleep_out(120ms),
-    rev_b([unlock_step(), command(0xe0, [0x0d])]),
+    choice([rev_b([unlock_step(), command(0xe0, [0x0d])])]),
     command(0x29),
   ]) == expected
   expect runner.log.variants() == ["rev B"]
@@ -204,11 +184,11 @@ test "no register is read after an optional reset or sleep-in that failed, until
     with PanelBus = refusing([0x01, 0x10]) {
   is_reset = each(true, false)
   var runner = Runner.new()
-  expect outcome(edit runner, () => going_to_sleep(is_reset) + [rev_b([])])
+  expect outcome(edit runner, () => going_to_sleep(is_reset) + [choice([rev_b([])])])
     == "stopped at step 3: can't read ID (0x04) until a sleep-out has woken the panel"
   expect PanelBus.read never called
 
-  runner.run(() => going_to_sleep(is_reset) + [sleep_out(120ms), rev_b([])])
+  runner.run(() => going_to_sleep(is_reset) + [sleep_out(120ms), choice([rev_b([])])])
   expect runner.log.variants() == ["rev B"]
 }
 
@@ -219,7 +199,7 @@ test "an optional sleep-out only wakes the panel if it's sent, and never puts it
   ended = outcome(edit runner, () => [
     if is_awake { sleep_out(120ms) } else { reset(5ms) },
     sleep_out(120ms, optional: true),
-    rev_b([]),
+    choice([rev_b([])]),
   ])
   expect ended
     == if fails_now and not is_awake {
