@@ -1,5 +1,4 @@
 import sim
-import tasks
 import ./tests/helpers/outcomes { events, stop_at }
 
 with PanelBus = two_register_panel()
@@ -76,41 +75,6 @@ test "a write with no good answer stops the run" {
   expect runner.send_all([soft_reset(), display_on()]) fails stop_at(1, reason)
   expect events(runner) == [:write_failed(soft_reset())]
   expect PanelBus.write.calls.size == 1
-}
-
-test "a run waits for the delay that an interrupted one still owes, and starts a new log" {
-  sim.set_max_delay(0ms)
-  var runner = Runner.new()
-  for _ in 0..2 {
-    expect tasks.limit_waits(8ms, () => runner.send_all([
-      display_on(),
-      soft_reset(),
-    ])) fails stop_at(1, :interrupted)
-  }
-
-  runner.send_all([pixel_format()])
-
-  // An interruption adds a tick of the clock, which a test's timer rounds up to a millisecond.
-  expect PanelBus.gaps() == [21ms]
-  expect runner.log.entries == [Entry { at: 5ms, event: :wrote(pixel_format()) }]
-}
-
-test "a run waits for the delay that's still owed, even if it has nothing to send" {
-  var runner = Runner.new()
-  expect tasks.limit_waits(8ms, () => runner.send_all([display_on()])) fails Stopped { .. }
-  runner.send_all([])
-  expect Clock.monotonic() - PanelBus.transfers[0].ended >= 20ms
-}
-
-test "a sequence's function isn't called while a delay is owed, in case it uses the bus" {
-  var runner = Runner.new()
-  expect tasks.limit_waits(8ms, () => runner.send_all([display_on()])) fails Stopped { .. }
-  runner.run(() => {
-    expect PanelBus.write(0xb0, []) == :sent
-    [command(0xb1)]
-  })
-
-  expect PanelBus.gaps()[0] >= 20ms
 }
 
 test "an empty sequence sends nothing" {

@@ -1,5 +1,4 @@
 import sim
-import tasks
 import ./tests/helpers/outcomes { events, stop_at }
 
 with PanelBus = two_register_panel()
@@ -48,13 +47,6 @@ test "a read with no good answer stops the run before the next register" {
   expect runner.run(trimming) fails stop_at(2, reason)
   expect events(runner)[1..] == [event]
   expect PanelBus.read.calls.size == 1 and PanelBus.write.calls.size == 1
-}
-
-test "a deadline in a read's delay stops the run, and nothing is chosen" {
-  sim.set_max_delay(0ms)
-  var runner = Runner.new()
-  expect tasks.limit_waits(121ms, () => runner.run(trimming)) fails stop_at(2, :interrupted)
-  expect runner.log.variants().is_empty()
 }
 
 test "a panel that the readback doesn't know stops the run with its ID" {

@@ -1,5 +1,4 @@
 import sim
-import tasks
 import ./tests/helpers/fine_time { FineTime }
 import ./tests/helpers/outcomes { events, outcome, stop_at, times_of }
 import ./tests/helpers/samples { Setup, answering, recovering, restart, status }
@@ -127,22 +126,6 @@ test "the limit goes by when the reads start, and not by when they end" {
   var runner = Runner.new()
   expect runner.run_setup(Setup { limit }) == never_ready
   expect runner.read_times() == reads
-}
-
-test "a deadline between reads stops the run, which only owes the register's delay" {
-  sim.set_max_delay(0ms)
-
-  // An interrupted delay gains a tick of the clock, which a test's timer rounds up.
-  (delay, next_at) = each<(Delay, Int)>((0s, 0), (4ms, 0), (7ms, 3))
-  setup = Setup { register: Register { ..status(), delay }, recovery: restart(), retries: 2 }
-  var runner = Runner.new()
-  expect tasks.limit_waits(135ms, () => runner.run(() => setup.steps())) fails stop_at(
-    2,
-    :interrupted,
-  )
-  expect runner.read_times() == [120, 130] and runner.log.entries.size == 3
-  runner.run(() => [command(0xb0)])
-  expect runner.write_times(0xb0) == [next_at]
 }
 
 test "a wait needs an awake panel" with PanelBus = answering([0x80]) {
@@ -280,30 +263,6 @@ test "a read with no good answer starts no recovery, even at the limit" {
   var runner = Runner.new()
   expect runner.run(() => setup.steps()) fails stop_at(2, reason)
   expect runner.log.entries.size == 2
-}
-
-// Holds the processor through each read, so a deadline can't cut one short.
-type BlockingBoard {}
-
-BlockingBoard is PanelBus {
-  fn write(self, _code: u8, _parameters: [u8]) -> PanelBus.write { :sent }
-
-  fn read(self, _address: u8, _size: RegisterSize) -> PanelBus.read {
-    Timer.block_core(10ms)
-    :answered([0x08])
-  }
-}
-
-test "a deadline that passes during the last read starts no recovery"
-    with PanelBus = BlockingBoard {} {
-  sim.set_max_delay(0ms)
-  setup = Setup { ..recovering(), limit: 0s }
-  var runner = Runner.new()
-  expect tasks.limit_waits(125ms, () => runner.run(() => setup.steps())) fails stop_at(
-    2,
-    :interrupted,
-  )
-  expect events(runner)[1..] == [:read(status(), [0x08])]
 }
 
 test "a long wait reads at every interval, up to its limit" {

@@ -1,38 +1,17 @@
-// The delays as the panel sees them, when runs are cut short and retried on a faulty bus.
+// A bus that fails, loses or delays transfers, and a driver that times out. A simulation's deadline
+// is only there to end a transfer that's lost.
 
-import panel_init { PanelBus, Runner, Step, command }
+import panel_init { Command, PanelBus, Runner }
 import sim
 import tasks
-import ./helpers/outcomes { logged_transfers, outcome }
+import ./helpers/outcomes { lines, outcome }
+import ./helpers/samples { ImpatientBoard, identifying, unlocking }
 import ./helpers/slow_bring_up {
   expect_a_clean_finish, expect_a_clean_finish_after_waits, lenient_sequence, sequence, slow_panel,
   stuck_sequence,
 }
 
 with PanelBus = slow_panel()
-
-// Checks the latest run's log against the transfers that the panel saw, from the one at `first`.
-fn expect_a_true_log(runner: Runner, first: Size) {
-  logged = logged_transfers(runner)
-  seen = PanelBus.transfers[first..].map(transfer => (transfer.request, transfer.started))
-  expect logged.first_items(seen.size) == seen
-
-  // A transfer that starts once the deadline has passed is interrupted before it reaches the
-  // driver.
-  if logged.size > seen.size {
-    expect logged.size == seen.size + 1
-    expect runner.log.entries.last()?.event is some(:write_interrupted(_) | :read_interrupted(_))
-  }
-}
-
-test "no delay is shortened, whenever a deadline ends the runs before" (deadlines: List<u8>) {
-  var runner = Runner.new()
-  for deadline in deadlines {
-    tasks.limit_waits(Int(deadline) * 1ms, () => runner.run(sequence)) catch _ {}
-  }
-
-  expect_a_clean_finish(edit runner)
-}
 
 test "no delay is shortened by retrying at once, whichever transfer failed" {
   PanelBus.failing_transfer = each(0..5)
@@ -50,70 +29,6 @@ test "no delay is shortened when the bus loses and delays transfers" {
   })
 
   expect_a_clean_finish(edit runner)
-}
-
-test "each run's log is true, whenever a deadline ends it" (deadlines: List<u8>) {
-  // Otherwise a transfer would reach the panel a little after the time that it started.
-  sim.set_max_delay(0ms)
-  var runner = Runner.new()
-  for deadline in deadlines {
-    first = PanelBus.transfers.size
-    tasks.limit_waits(Int(deadline) * 1ms, () => runner.run(sequence)) catch _ {}
-    expect_a_true_log(runner, first)
-  }
-}
-
-test "a cancel stops the run at the step that it's in, with a true log" {
-  sim.set_max_delay(0ms)
-
-  // Each pair of times falls in a transfer, and then in its delay.
-  (time, place, transfers) = each<(Duration, Str, Size)>(
-    (1ms, "step 1", 1),
-    (12ms, "step 1", 1),
-    (14ms, "step 2", 2),
-    (135ms, "step 2", 2),
-    (137ms, "step 3", 3),
-    (153ms, "step 3", 3),
-    (155ms, "step 3 > B > step 1", 4),
-    (186ms, "step 3 > B > step 1", 4),
-    (188ms, "step 4", 5),
-    (209ms, "step 4", 5),
-  )
-  var runner = Runner.new()
-  expect tasks.cancel_when(() => outcome(edit runner, sequence), () => _ = Timer.sleep(time))
-    == "stopped at {place}: the run was canceled or ran out of time"
-  expect PanelBus.transfers.size == transfers
-  expect_a_true_log(runner, 0)
-  expect_a_clean_finish(edit runner)
-}
-
-test "a run that's already canceled sends nothing" {
-  PanelBus.transfer_time = 0s
-  var runner = Runner.new()
-  expect tasks.cancel_when(
-    () => runner.run(() => [command(0xb0), command(0xb1)]),
-    () => {},
-  ) fails panel_init.Stopped { reason: :interrupted, .. }
-  expect PanelBus.transfers.is_empty()
-}
-
-type StuckMillis = Int where 0 <= it <= 550
-
-test "no delay is shortened, wherever a deadline ends a wait or a recovery" (
-  deadlines: List<StuckMillis>,
-) {
-  sim.set_max_delay(0ms)
-  var runner = Runner.new()
-  for deadline in deadlines {
-    first = PanelBus.transfers.size
-    expect tasks.limit_waits(
-      deadline * 1ms,
-      () => runner.run(stuck_sequence),
-    ) fails panel_init.Stopped { .. }
-    expect_a_true_log(runner, first)
-  }
-
-  expect_a_clean_finish_after_waits(edit runner)
 }
 
 test "no delay is shortened, whichever transfer of a wait or a recovery failed" {
@@ -140,32 +55,6 @@ test "a stuck panel is never taken for ready when the bus loses and delays trans
   expect_a_clean_finish_after_waits(edit runner)
 }
 
-// A test that looks at a port's calls has to keep them all, so it can't make thousands of runs.
-type SomeDeadlines = List<u8> where it.size <= 100
-
-test "the delays, log and list are right, wherever a deadline meets a refused optional command" (
-  deadlines: SomeDeadlines,
-) {
-  sim.set_max_delay(0ms)
-  var runner = Runner.new()
-  for deadline in deadlines {
-    first = PanelBus.transfers.size
-    earlier_writes = PanelBus.write.calls.size
-    PanelBus.failing_transfer = first
-    tasks.limit_waits(
-      Int(deadline) * 1ms,
-      () => runner.run(lenient_sequence),
-    ) catch panel_init.Stopped { reason: :interrupted, .. } {}
-
-    expect_a_true_log(runner, first)
-    expect runner.log.failed_optional_commands().size
-      == PanelBus.write.calls[earlier_writes..].count(call => call.result is some(:failed(_)))
-  }
-
-  PanelBus.failing_transfer = none
-  expect_a_clean_finish(edit runner)
-}
-
 test "only optional commands are passed over or listed when the bus loses and delays transfers" {
   var runner = Runner.new()
   PanelBus.failing_transfer = 0
@@ -184,42 +73,31 @@ test "only optional commands are passed over or listed when the bus loses and de
   expect_a_clean_finish(edit runner)
 }
 
-port BusyPin {
-  is_high() -> Bool
-}
-
-// Takes a millisecond to read, and stays high for the first thousand looks.
-shared type SlowPin { looks: Size = 0 }
-
-SlowPin is BusyPin {
-  fn is_high(edit self) -> Bool {
-    Timer.block_core(1ms)
-    @looks += 1
-    @looks <= 1000
-  }
-}
-
-fn polling() -> List<Step> {
-  look = panel_init.readback([], _ => {
-    if not BusyPin.is_high() { return panel_init.Branch { name: "ready", steps: [] } }
-    panel_init.Branch { name: "busy", steps: polling() }
-  })
-
-  [look]
-}
-
-test "a deadline stops readbacks that poll a pin, and never use the bus" with BusyPin = SlowPin {} {
+test "an optional command that the driver times out on is logged, listed and passed over"
+    with PanelBus = ImpatientBoard { says_canceled: each(false, true) } {
   sim.set_max_delay(0ms)
-  looks = each(0, 1, 50)
   var runner = Runner.new()
-  expect tasks.limit_waits(looks * 1ms, () => runner.run(polling)) fails panel_init.Stopped {
-    reason: :interrupted,
-    ..,
-  }
+  expect outcome(edit runner, () => unlocking(optional: true)) == "up"
 
-  expect BusyPin.looks == looks
+  // Asking whose time ran out takes a tick of the clock, which a test's timer rounds up.
+  expect lines(runner) == [
+    "    0.000 ms  write 0x11",
+    "  120.000 ms  write 0xb9 [ff 83] failed (optional): the driver timed out",
+    "  136.000 ms  write 0x29",
+  ]
+  expect runner.log.failed_optional_commands()
+    == [Command { code: 0xb9, parameters: [0xff, 0x83], delay: 10ms }]
+}
 
-  // With no deadline, the same steps see the pin fall.
-  runner.run(polling)
-  expect runner.log.variants() == List<Text>.filled(1000 - looks, "busy") + ["ready"]
+test "any other transfer that the driver times out on stops the run as a failure"
+    with PanelBus = ImpatientBoard { says_canceled: each(false, true) } {
+  sim.set_max_delay(0ms)
+  var runner = Runner.new()
+  expect outcome(edit runner, () => unlocking(optional: false))
+    == "stopped at step 2: couldn't write 0xb9 [ff 83]: the driver timed out"
+  expect lines(runner).last() == "  120.000 ms  write 0xb9 [ff 83] failed"
+
+  expect outcome(edit runner, () => identifying())
+    == "stopped at step 2: couldn't read ID (0x04): the driver timed out"
+  expect lines(runner).last() == "  120.000 ms  read ID (0x04) failed"
 }

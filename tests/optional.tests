@@ -1,11 +1,9 @@
 // Commands that are marked optional, on panels that refuse them.
 
 import panel_init {
-  Entry, PanelBus, Register, RegisterSize, Runner, Step, command, reset, sleep_in, sleep_out,
-  wait_until,
+  Entry, PanelBus, Register, Runner, Step, command, reset, sleep_in, sleep_out, wait_until,
 }
 import sim
-import tasks
 import ./helpers/outcomes { lines, outcome }
 import ./helpers/samples { around, choice, refusing, rev_b, unlock, unlock_step }
 
@@ -14,7 +12,6 @@ with PanelBus = refusing([0xb9])
 fn usual() -> List<Step> { around(unlock_step()) }
 
 const refusal: Str = "write 0xb9 [ff 83] failed (optional): no acknowledgment"
-const interruption: Str = "stopped at step 2: the run was canceled or ran out of time"
 
 test "an optional command that's sent is logged like any other" with PanelBus = refusing([]) {
   sim.set_max_delay(0ms)
@@ -108,21 +105,6 @@ test "each failure in a recovery is listed, and the next run starts a new list" 
   expect runner.log.failed_optional_commands().is_empty()
 }
 
-test "an optional command that a deadline or a cancel cuts short stops the run, and isn't listed" {
-  sim.set_max_delay(0ms)
-  PanelBus.transfer_time = 4ms
-  var runner = Runner.new()
-  ended = if each(true, false) {
-    tasks.limit_waits(126ms, () => outcome(edit runner, usual))
-  } else {
-    tasks.cancel_when(() => outcome(edit runner, usual), () => _ = Timer.sleep(126ms))
-  }
-
-  expect ended == interruption
-  expect lines(runner).last() == "  124.000 ms  write 0xb9 [ff 83] interrupted"
-  expect runner.log.failed_optional_commands().is_empty()
-}
-
 test "a malformed answer to an optional command counts as a failure" {
   sim.set_max_delay(0ms)
   PanelBus.write.answer_next(:malformed)
@@ -140,39 +122,6 @@ test "an optional command that failed still gets its delay" {
   var runner = Runner.new()
   runner.run(() => around(unlock_step(7ms)))
   expect PanelBus.gaps() == [120ms, 7ms, 10ms]
-}
-
-test "a deadline in a failed optional command's delay stops the run, and the command is listed" {
-  sim.set_max_delay(0ms)
-  var runner = Runner.new()
-  expect tasks.limit_waits(123ms, () => outcome(edit runner, () => around(unlock_step(7ms))))
-    == interruption
-  expect runner.log.failed_optional_commands() == [unlock(7ms)]
-
-  runner.run(() => [command(0x29)])
-  expect PanelBus.gaps()[1] >= 7ms
-}
-
-// Calls an interrupted transfer a failure.
-type BluntBoard {}
-
-BluntBoard is PanelBus {
-  fn write(self, _code: u8, _parameters: [u8]) -> PanelBus.write {
-    if Timer.sleep(4ms) is :woke { :sent } else { :failed("gave up") }
-  }
-
-  fn read(self, _address: u8, _size: RegisterSize) -> PanelBus.read { :failed("no registers") }
-}
-
-test "a deadline stops the run even if the driver calls it a failure of the last, optional command"
-    with PanelBus = BluntBoard {} {
-  sim.set_max_delay(0ms)
-  var runner = Runner.new()
-  expect tasks.limit_waits(126ms, () => outcome(edit runner, () => [
-    sleep_out(120ms),
-    unlock_step(),
-  ])) == interruption
-  expect runner.log.failed_optional_commands() == [unlock()]
 }
 
 fn going_to_sleep(is_reset: Bool) -> List<Step> {

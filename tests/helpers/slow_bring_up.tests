@@ -1,6 +1,7 @@
-// Whole bring-ups of a panel whose transfers take time, and a check of every gap that it has seen.
+// Whole bring-ups of a panel whose transfers take time, and checks of what that panel has seen.
 
 import panel_init { FakePanel, PanelBus, Register, Request, Runner, Step, Variant, command }
+import ./outcomes { logged_transfers }
 import ./samples { rev_b_panel }
 
 // This tells the helpers below which kind of fake a test has.
@@ -62,4 +63,18 @@ pub fn expect_a_clean_finish(edit runner: Runner) {
 pub fn expect_a_clean_finish_after_waits(edit runner: Runner) {
   expect not PanelBus.requests().has(:write(0x29, []))
   expect_a_clean_finish(edit runner)
+}
+
+// Checks the latest run's log against the transfers that the panel saw, from the one at `first`.
+pub fn expect_a_true_log(runner: Runner, first: Size) {
+  logged = logged_transfers(runner)
+  seen = PanelBus.transfers[first..].map(transfer => (transfer.request, transfer.started))
+  expect logged.first_items(seen.size) == seen
+
+  // A transfer that starts once the deadline has passed is interrupted before it reaches the
+  // driver.
+  if logged.size > seen.size {
+    expect logged.size == seen.size + 1
+    expect runner.log.entries.last()?.event is some(:write_interrupted(_) | :read_interrupted(_))
+  }
 }

@@ -4,7 +4,7 @@
 import panel_init { PanelBus, Register, RegisterSize, Runner, Step, Stopped, command }
 import sim
 import tasks
-import ./helpers/outcomes { interrupt_after }
+import ../helpers/outcomes { interrupt_after }
 
 type Millis = Int where 0 <= it <= 4
 type CutOff = Int where 0 <= it <= 40
