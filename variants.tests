@@ -1,4 +1,6 @@
-import ./tests/helpers/outcomes { stop_at }
+import sim
+import ./tests/helpers/outcomes { lines, outcome, stop_at }
+import ./tests/helpers/samples { choice, gamma_table, rev_b, rev_b_panel }
 
 with PanelBus = two_register_panel()
 
@@ -57,6 +59,32 @@ test "a short read doesn't fall through to a variant that matches everything" {
   var runner = Runner.new()
   expect runner.run_revisions(3) fails stop_at(2, :short_read(revision(), [0x21]))
   expect runner.log.variants().is_empty()
+}
+
+test "a panel that's still waking answers with zeros, and so gets any default variant"
+    with PanelBus = FakePanel { ..rev_b_panel(), wake_time: 120ms } {
+  sim.set_max_delay(0ms)
+  var runner = Runner.new()
+  expect outcome(edit runner, () => {
+    other = Variant {
+      name: "other",
+      mask: [0, 0],
+      value: [0, 0],
+      steps: [command(0xe0, [0x0f, 0x31])],
+    }
+
+    [sleep_out(100ms), choice([rev_b(gamma_table()), other]), command(0x29)]
+  }) == "up"
+
+  expect lines(runner)[1..3]
+    == ["  100.000 ms  read ID (0x04) [00 00]", "  100.000 ms  chose other"]
+
+  PanelBus.awake_from = none
+  expect outcome(edit runner, () => [
+    sleep_out(100ms),
+    choice([rev_b(gamma_table())]),
+    command(0x29),
+  ]) == "stopped at step 2: no variant matches the ID [00 00]"
 }
 
 test "the run stops if no variant matches" {

@@ -1,11 +1,13 @@
 // A bus that fails, loses or delays transfers, and a driver that times out. A simulation's deadline
 // is only there to end a transfer that's lost.
 
-import panel_init { Command, PanelBus, Runner }
+import panel_init { Command, PanelBus, Runner, command, sleep_out }
 import sim
 import tasks
 import ./helpers/outcomes { lines, outcome }
-import ./helpers/samples { ImpatientBoard, identifying, unlocking }
+import ./helpers/samples {
+  ImpatientBoard, Setup, answering, identifying, unlock, unlock_step, unlocking,
+}
 import ./helpers/slow_bring_up {
   expect_a_clean_finish, expect_a_clean_finish_after_waits, lenient_sequence, sequence, slow_panel,
   stuck_sequence,
@@ -100,4 +102,38 @@ test "any other transfer that the driver times out on stops the run as a failure
   expect outcome(edit runner, () => identifying())
     == "stopped at step 2: couldn't read ID (0x04): the driver timed out"
   expect lines(runner).last() == "  120.000 ms  read ID (0x04) failed"
+}
+
+// Times out on 0xb9 after 5 ms, and passes every other transfer on.
+type StuckUnlock {}
+
+StuckUnlock is PanelBus {
+  fn write(self, code: u8, parameters: [u8]) -> PanelBus.write {
+    if code != 0xb9 { return PanelBus.write(code, parameters) }
+    _ = Timer.sleep(5ms)
+    :timed_out
+  }
+
+  forward read
+}
+
+test "a recovery goes on past a driver's timeout, which the stop doesn't take for an interruption"
+    with PanelBus = answering([0x00]) {
+  sim.set_max_delay(0ms)
+  setup = Setup { limit: 10ms, retries: 1 }
+  var runner = Runner.new()
+  with PanelBus = (StuckUnlock {}) {
+    expect outcome(edit runner, () => [
+      sleep_out(120ms),
+      setup.wait_with([unlock_step(10ms)]),
+      command(0x29),
+    ]) == "stopped at step 2: status (0x0a) is [00], wanted [80] under mask [80]"
+  }
+
+  expect lines(runner)[4..] == [
+    "  130.000 ms  write 0xb9 [ff 83] failed (optional): the driver timed out",
+    "  146.000 ms  read status (0x0a) [00]",
+    "  156.000 ms  read status (0x0a) [00]",
+  ]
+  expect runner.log.failed_optional_commands() == [unlock(10ms)]
 }

@@ -2,15 +2,15 @@
 // and in this file unless its times are generated.
 
 import panel_init {
-  Branch, Command, Delay, Entry, PanelBus, Register, RegisterSize, Runner, Step, Stopped, command,
-  readback, reset, sleep_out,
+  Branch, Command, Delay, Entry, PanelBus, Register, RegisterSize, Runner, Step, Stopped, Variant,
+  command, readback, reset, sleep_out,
 }
 import sim
 import tasks
 import ../helpers/outcomes { events, interrupt_after, lines, outcome, stop_at, times_of }
 import ../helpers/samples {
-  ImpatientBoard, Setup, answering, around, identifying, recovering, refusing, restart, rev_b_panel,
-  status, unlock, unlock_step, unlocking,
+  ImpatientBoard, Setup, answering, around, choice, gamma_table, identifying, recovering, refusing,
+  restart, rev_b, rev_b_panel, status, unlock, unlock_step, unlocking,
 }
 import ../helpers/slow_bring_up { expect_a_clean_finish, expect_a_true_log, sequence, slow_panel }
 
@@ -176,6 +176,20 @@ test "a deadline that passes during the last read starts no recovery"
   expect events(runner)[1..] == [:read(status(), [0x08])]
 }
 
+test "a deadline in the delay of a wait's last read is why the run stops, and a later one isn't"
+    with PanelBus = answering([0x00]) {
+  sim.set_max_delay(0ms)
+  (deadline, ended, stop) = each<(Duration, Duration, Str)>(
+    (132ms, 132ms, interruption),
+    (140ms, 134ms, "stopped at step 2: status (0x0a) is [00], wanted [80] under mask [80]"),
+  )
+  setup = Setup { register: Register { ..status(), delay: 4ms }, limit: 10ms }
+  var runner = Runner.new()
+  expect tasks.limit_waits(deadline, () => outcome(edit runner, () => setup.steps())) == stop
+  expect times_of(runner, :read(0x0a, 1)) == [120, 130]
+  expect Clock.monotonic() - runner.log.began == ended
+}
+
 // Optional commands.
 
 test "a deadline in a failed optional command's delay stops the run, and the command is listed"
@@ -214,6 +228,7 @@ test "a deadline stops the run even if the driver calls it a failure of the last
 
 // A stop for another reason, whose delay is cut short.
 
+const cut_short: Str = "; interrupted before its delay had elapsed"
 const refused_sleep_out: Str = "stopped at step 1: couldn't write 0x11: no acknowledgment"
 
 test "a stop says so if a deadline cuts short the delay of a refused command" {
@@ -221,7 +236,7 @@ test "a stop says so if a deadline cuts short the delay of a refused command" {
   PanelBus.refused_codes = [0x11]
   var runner = Runner.new()
   expect tasks.limit_waits(10ms, () => outcome(edit runner, () => [sleep_out(120ms)]))
-    == "{refused_sleep_out}; interrupted before its delay had elapsed"
+    == "{refused_sleep_out}{cut_short}"
   expect lines(runner) == ["    0.000 ms  write 0x11 failed"]
   expect Clock.monotonic() - runner.log.began == 10ms
 
@@ -237,8 +252,7 @@ test "a stop says so if a cancel cuts short the delay of a short read" {
   expect tasks.cancel_when(
     () => outcome(edit runner, () => identifying(15ms)),
     () => _ = Timer.sleep(125ms),
-  )
-    == "stopped at step 2: ID (0x04) returned 1 byte instead of 2; interrupted before its delay had elapsed"
+  ) == "stopped at step 2: ID (0x04) returned 1 byte instead of 2{cut_short}"
 }
 
 test "a deadline in the delay after the driver's own timeout isn't blamed for it"
@@ -246,7 +260,56 @@ test "a deadline in the delay after the driver's own timeout isn't blamed for it
   sim.set_max_delay(0ms)
   var runner = Runner.new()
   expect tasks.limit_waits(each(126ms, 130ms), () => outcome(edit runner, () => unlocking(false)))
-    == "stopped at step 2: couldn't write 0xb9 [ff 83]: the driver timed out; interrupted before its delay had elapsed"
+    == "stopped at step 2: couldn't write 0xb9 [ff 83]: the driver timed out{cut_short}"
+}
+
+test "a stop in a recovery says so if a deadline cuts short the delay of a refused reset"
+    with PanelBus = answering([0x00]) {
+  sim.set_max_delay(0ms)
+  PanelBus.refused_codes = [0x01]
+  var runner = Runner.new()
+  expect tasks.limit_waits(132ms, () => outcome(edit runner, () => recovering().steps()))
+    == "stopped at step 2 > recovery 1 > step 1: couldn't write 0x01: no acknowledgment{cut_short}"
+  expect lines(runner).last() == "  130.000 ms  write 0x01 failed"
+  expect Clock.monotonic() - runner.log.began == 132ms
+
+  runner.run(() => [command(0x29)])
+  expect PanelBus.requests().last_items(2) == [:write(0x01, []), :write(0x29, [])]
+  expect PanelBus.gaps().last() is some(gap) and gap >= 5ms
+}
+
+test "a stop in a variant says so too, and only prints a tab in its name as a space"
+    with PanelBus = refusing([0xe0]) {
+  sim.set_max_delay(0ms)
+  var runner = Runner.new()
+  expect tasks.limit_waits(125ms, () => outcome(edit runner, () => [
+    sleep_out(120ms),
+    choice([Variant { ..rev_b(gamma_table()), name: "rev\tB" }]),
+    command(0x29),
+  ]))
+    == "stopped at step 2 > rev B > step 1: couldn't write 0xe0 [0d 2e]: no acknowledgment{cut_short}"
+  expect lines(runner)[2] == "  120.000 ms  chose rev B"
+  expect runner.log.variants() == ["rev\tB"]
+}
+
+// Is only told of a cancel once the time that it was to sleep has passed twice over.
+type TardyTimer {}
+
+TardyTimer is Timer {
+  fn sleep(self, time: Duration) -> Timer.sleep {
+    _ = Timer.sleep(time * 2)
+    :canceled
+  }
+
+  forward block_core
+}
+
+test "a stop doesn't say so if none of the delay is left by the time that it's interrupted"
+    with PanelBus = refusing([0x11]) {
+  var runner = Runner.new()
+  with Timer = (TardyTimer {}) {
+    expect outcome(edit runner, () => [sleep_out(120ms)]) == refused_sleep_out
+  }
 }
 
 test "a program can tell whether a stop was interrupted, whatever its reason" {
@@ -303,4 +366,21 @@ test "a sequence's function isn't called while a delay is owed, in case it uses 
   })
 
   expect PanelBus.gaps()[0] >= 20ms
+}
+
+test "a retry that's interrupted too sends nothing, and only gives that as its reason"
+    with PanelBus = refusing([0x11]) {
+  sim.set_max_delay(0ms)
+  var runner = Runner.new()
+  expect tasks.limit_waits(10ms, () => runner.run(() => [sleep_out(120ms)])) fails Stopped { .. }
+  expect tasks.limit_waits(10ms, () => outcome(edit runner, () => [command(0x29)]))
+    == "stopped at step 1: the run was canceled or ran out of time"
+  expect Clock.monotonic() - runner.log.began == 10ms
+  expect runner.log.entries.is_empty() and PanelBus.requests() == [:write(0x11, [])]
+}
+
+test "a run's stop doesn't speak of an earlier run's interruption" {
+  var runner = Runner.new()
+  expect tasks.limit_waits(8ms, () => runner.run(() => [display_on()])) fails Stopped { .. }
+  expect runner.run(() => [(Setup {}).wait()]) fails stop_at(1, :asleep(status()))
 }
