@@ -29,31 +29,32 @@ pub data Command { code: u8, parameters: List<u8> = [], delay: Delay = 0s }
 // A read is a command too, so it can have a delay of its own. `name` is for logs and reports.
 pub data Register { name: Text, address: u8, size: RegisterSize = 1, delay: Delay = 0s }
 
-// What came of a transfer. The Text describes the driver's failure.
-type WriteOutcome = sent | failed(Text) | interrupted
-type ReadOutcome = answered(List<u8>) | failed(Text) | interrupted
+// What came of a transfer. A write's `done` has no bytes. The Text describes the driver's failure.
+type Outcome = done(List<u8>) | failed(Text) | interrupted
 
 const malformed_answer: Str = "the driver's answer was malformed"
 const driver_timeout: Str = "the driver timed out"
 
-// An answer doesn't say whose time ran out, so these have to be called as soon as it comes. After
+// An answer doesn't say whose time ran out, so this has to be called as soon as it comes. After
 // the delay, a deadline that came during it would be blamed for the driver's timeout.
-fn write_outcome(take answer: PanelBus.write) -> WriteOutcome {
+inline fn outcome_of(take answer: PanelBus.read) -> Outcome {
   match take answer {
-    :sent => :sent
+    :answered(bytes) => :done(bytes)
     :failed(why) => :failed(why)
     :malformed => :failed(malformed_answer)
     :timed_out | :canceled => if is_interrupted() { :interrupted } else { :failed(driver_timeout) }
   }
 }
 
-fn read_outcome(take answer: PanelBus.read) -> ReadOutcome {
-  match take answer {
-    :answered(bytes) => :answered(bytes)
+// A write's answer has a type of its own, but means what it would for a read of no bytes.
+inline fn write_outcome(take answer: PanelBus.write) -> Outcome {
+  outcome_of(match take answer {
+    :sent => :answered([])
     :failed(why) => :failed(why)
-    :malformed => :failed(malformed_answer)
-    :timed_out | :canceled => if is_interrupted() { :interrupted } else { :failed(driver_timeout) }
-  }
+    :malformed => :malformed
+    :timed_out => :timed_out
+    :canceled => :canceled
+  })
 }
 
 // A command that wasn't sent may or may not have reached the panel. So it can put the panel to
