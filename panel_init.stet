@@ -180,8 +180,9 @@ fn Runner.run_steps(edit self, take steps: List<Step>, edit history: History) fa
           history = proof_only(history + [@log.last_write()])
         }
         :readback(readback) => cursor.enter(@choose_branch(readback, edit history))
-        :wait(wait) => if not @try_wait(wait, cursor.current.recoveries, edit history) {
-          cursor.recover(wait)
+        :wait(wait) => match @try_wait(wait, cursor.current.recoveries, edit history) {
+          :matched => {}
+          :needs_recovery => cursor.recover(wait)
         }
       }
     } catch reason {
@@ -280,21 +281,20 @@ fn Runner.read_id(edit self, registers: [Register]) -> List<u8> fails Reason {
   id
 }
 
-// Tries a wait that has had this many recoveries. Returns true if it matched, and false if its next
-// recovery is to start.
-fn Runner.try_wait(edit self, wait: Wait, recoveries: Retries, edit history: History) -> Bool
+// Tries a wait that has had this many recoveries.
+fn Runner.try_wait(edit self, wait: Wait, recoveries: Retries, edit history: History) -> TryResult
     fails Reason {
   spec done = (old self).log.actions()
 
   // The sequence only goes on if the last read matched.
-  claim if succeeds and result {
+  claim if succeeds and result is :matched {
     wait.is_met_by(@log.since(done.size))
       and @log.is_partway_through(done, wait)
       and identical(history, old history + [:tried(@log.since(done.size))])
   }
 
   // A recovery only starts if the wait ran out, and a retry is left.
-  claim if succeeds and not result {
+  claim if succeeds and result is :needs_recovery {
     added = @log.since(done.size)
     reads = added[..max(added.size - 1, 0)]
     wait.runs_out_in(reads)
@@ -327,7 +327,7 @@ fn Runner.try_wait(edit self, wait: Wait, recoveries: Retries, edit history: His
   answer = @poll(wait)
   if wait.accepts(answer) {
     history = proof_only(history + [:tried(@log.since(done.size))])
-    return true
+    return :matched
   }
 
   if recoveries >= wait.retries {
@@ -343,7 +343,7 @@ fn Runner.try_wait(edit self, wait: Wait, recoveries: Retries, edit history: His
   if Timer.sleep(0s) is not :woke { fail :interrupted }
   history = proof_only(history + [:tried(@log.since(done.size))])
   @log.add(read_clock(), :recovery(recoveries + 1, wait.retries))
-  false
+  :needs_recovery
 }
 
 // Reads the wait's register until an answer matches or the wait runs out, and returns the last one.
