@@ -4,24 +4,37 @@ pub type Delay = Duration where it >= 0s
 
 const clock_tick = 1us
 
-// The runner's claims name this, since naming `Clock.monotonic` would forbid it to a caller's code.
+// Claims ask about calls of this, and not of `Clock.monotonic`. A claim such as "the last reading
+// was past the delay" forbids a caller's driver and functions to make the call that it names, and
+// they need the clock.
 pub fn read_clock() -> MonotonicTime {
   claim last Clock.monotonic returned now and now == result
 
   Clock.monotonic()
 }
 
-// Returns whether the task has been canceled or is past its deadline. It asks the timer, because
-// `tasks.is_canceled` would need a grant that callers haven't given.
+// The next two functions ask whether the run has been interrupted, by a cancel or a deadline. They
+// ask the timer, because `tasks.is_canceled` would need a grant that callers haven't given.
+
+// This one takes no time, so the runner can ask it in a run that's going well. But it misses an
+// interruption in a test that uses `calls` or `answer_next`, where a sleep of 0s always wakes.
+pub fn is_plainly_interrupted() -> Bool {
+  claim result == timer_reported_interruption()
+
+  Timer.sleep(0s) is not :woke
+}
+
+// This one doesn't miss any, but costs a wait of one tick. It's for a driver's timeout, which is
+// rare, and where a miss would blame the wrong party.
 pub fn is_interrupted() -> Bool {
-  claim if result { was_interrupted() }
+  claim if result { timer_reported_interruption() }
 
-  if Timer.sleep(0s) is not :woke { return true }
+  if is_plainly_interrupted() { return true }
 
-  // In a test that uses `calls` or `answer_next`, that sleep always wakes. A longer one doesn't,
-  // and ends at once if the interruption came before it.
-  asked = read_clock()
-  Timer.sleep(clock_tick) is not :woke and read_clock() == asked
+  // A sleep ends at once if the interruption came before it. If the clock has moved, it came during
+  // the sleep, which is after the moment that the caller is asking about.
+  asked_at = read_clock()
+  Timer.sleep(clock_tick) is not :woke and read_clock() == asked_at
 }
 
 pub type Pacer { pub readonly ready_at: MonotonicTime }
@@ -32,7 +45,7 @@ pub fn Pacer.new() -> Pacer { Pacer { ready_at: MonotonicTime.distant_past() } }
 // comes first. It goes by the clock, so a timer that wakes early can't shorten a delay.
 pub fn Pacer.wait(self) -> MonotonicTime? {
   claim if result is some(now) { last read_clock returned now and now >= @ready_at }
-  claim (result is none) == was_interrupted()
+  claim (result is none) == timer_reported_interruption()
 
   loop {
     now = read_clock()
@@ -45,7 +58,7 @@ pub fn Pacer.wait(self) -> MonotonicTime? {
 // none of `extra` is owed.
 pub fn Pacer.linger(self, extra: Duration) -> Bool {
   claim if result { last read_clock returned now and now >= @ready_at + extra }
-  claim result == not was_interrupted()
+  claim result == not timer_reported_interruption()
 
   (Pacer { ready_at: @ready_at + extra }).wait() is not none
 }
@@ -56,7 +69,7 @@ pub fn Pacer.rest(edit self, delay: Delay) -> Bool {
   claim @ready_at >= old @ready_at
   claim @has_started(delay)
   claim if result { last read_clock returned now and now >= @ready_at }
-  claim result == not was_interrupted()
+  claim result == not timer_reported_interruption()
 
   @ready_at = max(@ready_at, read_clock() + delay)
 
@@ -71,7 +84,10 @@ pub fn Pacer.rest(edit self, delay: Delay) -> Bool {
 }
 
 // Whether `ready_at` is a whole delay past a reading of the clock, with its rounding made up for.
-// Giving the question about the sleep a name would have the compiler refuse a driver that sleeps.
+//
+// Keep `Timer.sleep(delay) returned :woke` inside the `or`, and don't bind it to a variable. Here
+// the compiler can see that a driver's own sleeps can't make the claim false. With a variable it
+// can't, and refuses every driver that sleeps. test/misuse.sh has such a driver.
 pub spec fn Pacer.has_started(self, delay: Duration) -> Bool {
   any read_clock returned ended { @ready_at >= ended + delay }
     and (delay == 0s
@@ -89,4 +105,6 @@ pub spec fn Pacer.leaves_no_new_delay(self, earlier: Pacer) -> Bool {
   @ready_at == earlier.ready_at or @is_waited_out()
 }
 
-pub spec fn was_interrupted() -> Bool { Timer.sleep returned :timed_out | :canceled | :malformed }
+pub spec fn timer_reported_interruption() -> Bool {
+  Timer.sleep returned :timed_out | :canceled | :malformed
+}

@@ -5,7 +5,9 @@ pub module
 
 import runs
 import ./id_pattern
-import ./pacing { Pacer, is_interrupted, read_clock }
+import ./pacing {
+  Pacer, is_interrupted, is_plainly_interrupted, read_clock, timer_reported_interruption,
+}
 
 part bus, report, steps, variants, waits, wording
 part rules/logging, rules/optional, rules/order, rules/stopping, rules/waiting
@@ -40,7 +42,7 @@ pub fn Runner.run<E>(edit self, sequence: scope fn() -> List<Step> fails E) fail
   // However the run ends, its caller can use the bus at once, unless it's told of an interruption.
   // It's only told of one that happened.
   claim if fails Stopped { reason: :interrupted, .. } | Stopped { was_also_interrupted: true, .. } {
-    pacing.was_interrupted()
+    timer_reported_interruption()
   } else {
     @pacer.is_waited_out()
   }
@@ -140,7 +142,7 @@ fn Runner.run_steps(edit self, take steps: List<Step>, edit history: History) fa
   claim @pacer.ready_at >= old @pacer.ready_at and is_past_every_delay(@pacer.ready_at)
   claim if fails stop {
     if stop.was_interrupted() {
-      pacing.was_interrupted()
+      timer_reported_interruption()
     } else {
       @pacer.leaves_no_new_delay((old self).pacer)
     }
@@ -228,7 +230,7 @@ fn Runner.choose_branch(edit self, readback: Readback, edit history: History) ->
 
   claim @log.has_only_gained_reads((old self).log)
 
-  if readback.registers.is_empty() and Timer.sleep(0s) is not :woke { fail :interrupted }
+  if readback.registers.is_empty() and is_plainly_interrupted() { fail :interrupted }
   id = @read_id(readback.registers)
   choice = readback.ask(id, edit history) catch problem {
     match problem {
@@ -340,7 +342,7 @@ fn Runner.try_wait(edit self, wait: Wait, recoveries: Retries, edit history: His
   }
 
   // A deadline or a cancel that came during the last read may not have been noticed yet.
-  if Timer.sleep(0s) is not :woke { fail :interrupted }
+  if is_plainly_interrupted() { fail :interrupted }
   history = proof_only(history + [:tried(@log.since(done.size))])
   @log.add(read_clock(), :recovery(recoveries + 1, wait.retries))
   :needs_recovery
@@ -474,7 +476,7 @@ fn Runner.send(edit self, command: Command, is_optional: Bool) fails Reason {
       is_rested = @finish_transfer(started, :optional_failed(command, why), command.delay)
 
       // A driver may report a deadline or a cancel as its own failure, which mustn't hide it.
-      if not is_rested or Timer.sleep(0s) is not :woke { fail :interrupted }
+      if not is_rested or is_plainly_interrupted() { fail :interrupted }
     }
     :failed(why) => {
       _ = @finish_transfer(started, :write_failed(command), command.delay)

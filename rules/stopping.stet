@@ -23,7 +23,7 @@ spec fn RunLog.bears_out(self, reason: Reason, is_awake: Bool) -> Bool {
     :bad_variant(bad) => Readback.ask failed BadVariant(bad)
     :bad_wait(bad) => Readback.ask failed BadWait(bad)
     // A driver's answer can't show this, since it may have run out of a time of its own.
-    :interrupted => pacing.was_interrupted()
+    :interrupted => timer_reported_interruption()
   }
 }
 
