@@ -37,21 +37,23 @@ pub fn is_interrupted() -> Bool {
   Timer.sleep(clock_tick) is not :woke and read_clock() == asked_at
 }
 
-pub type Pacer { pub readonly ready_at: MonotonicTime }
+pub type Pacer {
+  pub readonly ready_at: MonotonicTime,
+  // An interruption ended the latest delay with some of it left, and no `wait` has finished since.
+  pub readonly owes_delay: Bool = false,
+}
 
 pub fn Pacer.new() -> Pacer { Pacer { ready_at: MonotonicTime.distant_past() } }
 
-// Waits until the panel is ready, and returns the time. Returns none if a cancel or a deadline
-// comes first. It goes by the clock, so a timer that wakes early can't shorten a delay.
-pub fn Pacer.wait(self) -> MonotonicTime? {
+// Waits until the panel is ready, and returns the time. Returns none if that was interrupted.
+pub fn Pacer.wait(edit self) -> MonotonicTime? {
   claim if result is some(now) { last read_clock returned now and now >= @ready_at }
   claim (result is none) == timer_reported_interruption()
+  claim @ready_at == old @ready_at and @owes_delay == (old @owes_delay and result is none)
 
-  loop {
-    now = read_clock()
-    if now >= @ready_at { return now }
-    if Timer.sleep(@ready_at - now) is not :woke { return none }
-  }
+  now = try sleep_until(@ready_at)
+  @owes_delay = false
+  now
 }
 
 // Waits until `extra` after the panel is ready. Returns false if that was interrupted, and then
@@ -60,27 +62,41 @@ pub fn Pacer.linger(self, extra: Duration) -> Bool {
   claim if result { last read_clock returned now and now >= @ready_at + extra }
   claim result == not timer_reported_interruption()
 
-  (Pacer { ready_at: @ready_at + extra }).wait() is not none
+  sleep_until(@ready_at + extra) is not none
 }
 
 // Starts the delay of a command that has just ended, and waits it out. Returns false if that was
-// interrupted, and then `wait` owes the rest.
+// interrupted, and then `wait` owes any that's left.
 pub fn Pacer.rest(edit self, delay: Delay) -> Bool {
   claim @ready_at >= old @ready_at
   claim @has_started(delay)
   claim if result { last read_clock returned now and now >= @ready_at }
   claim result == not timer_reported_interruption()
+  claim if @owes_delay { not result } else { @is_waited_out() }
 
   @ready_at = max(@ready_at, read_clock() + delay)
 
-  // The clock rounds down to a tick, so `wait` alone could end a fraction of one too soon. A sleep
-  // of the whole delay makes up for that. If it's cut short, an extra tick has to.
-  if delay > 0s and Timer.sleep(delay) is not :woke {
-    @ready_at += clock_tick
-    return false
-  }
+  // The clock rounds down to a tick, so going by it alone could end a fraction of one too soon. A
+  // sleep of the whole delay makes up for that. If it's cut short, an extra tick has to.
+  is_cut_short = delay > 0s and Timer.sleep(delay) is not :woke
+  if is_cut_short { @ready_at += clock_tick }
 
-  @wait() is not none
+  is_rested = not is_cut_short and sleep_until(@ready_at) is not none
+  @owes_delay = not is_rested and read_clock() < @ready_at
+  is_rested
+}
+
+// Returns the time that it ended, or none if it was interrupted. It goes by the clock, so a timer
+// that wakes early can't shorten a delay.
+fn sleep_until(end: MonotonicTime) -> MonotonicTime? {
+  claim if result is some(now) { last read_clock returned now and now >= end }
+  claim (result is none) == timer_reported_interruption()
+
+  loop {
+    now = read_clock()
+    if now >= end { return now }
+    if Timer.sleep(end - now) is not :woke { return none }
+  }
 }
 
 // Whether `ready_at` is a whole delay past a reading of the clock, with its rounding made up for.
@@ -103,6 +119,13 @@ pub spec fn Pacer.is_waited_out(self) -> Bool {
 // Whether any delay that has been started since `earlier` is waited out.
 pub spec fn Pacer.leaves_no_new_delay(self, earlier: Pacer) -> Bool {
   @ready_at == earlier.ready_at or @is_waited_out()
+}
+
+// Whether a delay that has been started since `earlier` is only owed because of an interruption,
+// and is otherwise waited out.
+pub spec fn Pacer.admits_any_debt(self, earlier: Pacer) -> Bool {
+  (@ready_at == earlier.ready_at and @owes_delay == earlier.owes_delay)
+    or if @owes_delay { timer_reported_interruption() } else { @is_waited_out() }
 }
 
 pub spec fn timer_reported_interruption() -> Bool {

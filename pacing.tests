@@ -34,10 +34,12 @@ test "the rest of an interrupted delay is still owed" {
   start = Clock.monotonic()
   expect not tasks.limit_waits(50ms, () => pacer.rest(120ms))
   expect tasks.limit_waits(50ms, () => pacer.wait()) is none
+  expect pacer.owes_delay
 
   // An interruption adds a tick of the clock, which a test's timer rounds up to a millisecond.
   expect pacer.ready_at == start + 120ms + 1us
   expect pacer.wait() == start + 121ms
+  expect not pacer.owes_delay
 }
 
 test "the clock's rounding doesn't shorten a delay" {

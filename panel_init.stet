@@ -106,7 +106,10 @@ pub fn Runner.run<E>(edit self, sequence: scope fn() -> List<Step> fails E) fail
 }
 
 fn Runner.run_steps(edit self, take steps: List<Step>, edit history: History) fails Stopped {
-  proved require @log.entries.is_empty() and history.is_empty() and not @is_awake
+  proved require @log.entries.is_empty()
+    and history.is_empty()
+    and not @is_awake
+    and not @pacer.owes_delay
 
   // A run takes every step in order and does nothing else. If it stops, it names the first step
   // that it didn't finish.
@@ -149,6 +152,7 @@ fn Runner.run_steps(edit self, take steps: List<Step>, edit history: History) fa
   }
 
   claim if succeeds { @pacer.leaves_no_new_delay((old self).pacer) }
+  claim @pacer.admits_any_debt((old self).pacer)
   claim if succeeds { all_went_well() and failures() == @log.listed_failures() }
   claim if fails stop {
     failures() == @log.listed_failures() + failure_in(stop.reason)
@@ -162,6 +166,7 @@ fn Runner.run_steps(edit self, take steps: List<Step>, edit history: History) fa
   while cursor.next() is some(step) {
     invariant @pacer.ready_at >= old @pacer.ready_at and is_past_every_delay(@pacer.ready_at)
     invariant @pacer.leaves_no_new_delay((old self).pacer)
+    invariant @pacer.admits_any_debt((old self).pacer)
 
     // The first step that goes wrong ends the loop.
     invariant all_went_well()
@@ -188,8 +193,7 @@ fn Runner.run_steps(edit self, take steps: List<Step>, edit history: History) fa
         }
       }
     } catch reason {
-      // The step has tried to wait out its delay, so any that's left was cut short.
-      was_also_interrupted = reason is not :interrupted and @pacer.wait() is none
+      was_also_interrupted = @pacer.owes_delay and reason is not :interrupted
       fail Stopped { place: cursor.place(), reason, was_also_interrupted }
     }
   }
@@ -223,6 +227,7 @@ fn Runner.choose_branch(edit self, readback: Readback, edit history: History) ->
   claim before PanelBus.read(_, _) { (old self).may_read() }
   claim @pacer.ready_at >= old @pacer.ready_at and is_past_every_delay(@pacer.ready_at)
   claim if succeeds { @pacer.leaves_no_new_delay((old self).pacer) }
+  claim @pacer.admits_any_debt((old self).pacer)
   claim if succeeds { reads_were_whole() }
   claim if fails reason {
     names_any_short_read(reason) and @log.bears_out(reason, @is_awake)
@@ -260,6 +265,7 @@ fn Runner.read_id(edit self, registers: [Register]) -> List<u8> fails Reason {
   claim before PanelBus.read(_, _) { (old self).may_read() }
   claim @pacer.ready_at >= old @pacer.ready_at and is_past_every_delay(@pacer.ready_at)
   claim if succeeds { @pacer.leaves_no_new_delay((old self).pacer) }
+  claim @pacer.admits_any_debt((old self).pacer)
   claim if succeeds { reads_were_whole() }
   claim if fails reason {
     names_any_short_read(reason) and @log.bears_out(reason, @is_awake)
@@ -273,6 +279,7 @@ fn Runner.read_id(edit self, registers: [Register]) -> List<u8> fails Reason {
     invariant @log.actions() == done + reads[..at]
     invariant @pacer.ready_at >= old @pacer.ready_at and is_past_every_delay(@pacer.ready_at)
     invariant @pacer.leaves_no_new_delay((old self).pacer)
+    invariant @pacer.admits_any_debt((old self).pacer)
     invariant reads_were_whole()
     invariant at == 0 or @is_awake
     invariant @log.has_only_gained_reads((old self).log)
@@ -319,6 +326,7 @@ fn Runner.try_wait(edit self, wait: Wait, recoveries: Retries, edit history: His
   claim before PanelBus.read(_, _) { (old self).may_read() }
   claim @pacer.ready_at >= old @pacer.ready_at and is_past_every_delay(@pacer.ready_at)
   claim if succeeds { @pacer.leaves_no_new_delay((old self).pacer) }
+  claim @pacer.admits_any_debt((old self).pacer)
   claim if succeeds { reads_were_whole() }
   claim if fails reason {
     names_any_short_read(reason) and @log.bears_out(reason, @is_awake)
@@ -370,6 +378,7 @@ fn Runner.poll(edit self, wait: Wait) -> List<u8> fails Reason {
   claim before PanelBus.read(_, _) { (old self).may_read() }
   claim @pacer.ready_at >= old @pacer.ready_at and is_past_every_delay(@pacer.ready_at)
   claim if succeeds { @pacer.leaves_no_new_delay((old self).pacer) }
+  claim @pacer.admits_any_debt((old self).pacer)
   claim if succeeds { reads_were_whole() }
   claim if fails reason {
     names_any_short_read(reason) and @log.bears_out(reason, @is_awake)
@@ -385,6 +394,7 @@ fn Runner.poll(edit self, wait: Wait) -> List<u8> fails Reason {
       or any read_clock returned now { wait.is_past_every_interval(now) }
     invariant @pacer.ready_at >= old @pacer.ready_at and is_past_every_delay(@pacer.ready_at)
     invariant @pacer.leaves_no_new_delay((old self).pacer)
+    invariant @pacer.admits_any_debt((old self).pacer)
     invariant reads_were_whole()
     invariant @log.has_only_gained_reads((old self).log)
 
@@ -410,6 +420,7 @@ fn Runner.send(edit self, command: Command, is_optional: Bool) fails Reason {
   claim after PanelBus.write returned _ { @pacer.has_started(command.delay) }
   claim @pacer.ready_at >= old @pacer.ready_at
   claim if succeeds { @pacer.leaves_no_new_delay((old self).pacer) }
+  claim @pacer.admits_any_debt((old self).pacer)
   claim PanelBus.write.calls.size <= 1
   claim if succeeds {
     PanelBus.write returned :sent
@@ -503,6 +514,7 @@ fn Runner.read(edit self, register: Register) -> List<u8> fails Reason {
   claim after PanelBus.read returned _ { @pacer.has_started(register.delay) }
   claim @pacer.ready_at >= old @pacer.ready_at
   claim if succeeds { @pacer.leaves_no_new_delay((old self).pacer) }
+  claim @pacer.admits_any_debt((old self).pacer)
   claim PanelBus.read.calls.size <= 1
   claim if succeeds {
     result.size == register.size and PanelBus.read returned :answered(result)

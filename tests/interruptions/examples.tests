@@ -305,11 +305,9 @@ TardyTimer is Timer {
 }
 
 test "a stop doesn't say so if none of the delay is left by the time that it's interrupted"
-    with PanelBus = refusing([0x11]) {
+    with Timer = TardyTimer {}, PanelBus = refusing([0x11]) {
   var runner = Runner.new()
-  with Timer = (TardyTimer {}) {
-    expect outcome(edit runner, () => [sleep_out(120ms)]) == refused_sleep_out
-  }
+  expect outcome(edit runner, () => [sleep_out(120ms)]) == refused_sleep_out
 }
 
 test "a program can tell whether a stop was interrupted, whatever its reason" {
