@@ -57,10 +57,10 @@ inline fn write_outcome(take answer: PanelBus.write) -> Outcome {
   })
 }
 
-// A command that wasn't sent may or may not have reached the panel. So it can put the panel to
-// sleep, but can't be trusted to have woken it.
-fn is_awake_after(command: Command, was_sent: Bool, was_awake: Bool) -> Bool {
+// A command that the driver didn't confirm may still have reached the panel. So it can put the
+// panel to sleep, but can't be trusted to have woken it.
+fn is_awake_after(command: Command, is_confirmed: Bool, was_awake: Bool) -> Bool {
   if not command.parameters.is_empty() { return was_awake }
   if command.code == reset_code or command.code == sleep_in_code { return false }
-  was_awake or (was_sent and command.code == sleep_out_code)
+  was_awake or (is_confirmed and command.code == sleep_out_code)
 }

@@ -53,13 +53,13 @@ pub fn Runner.run<E>(edit self, sequence: scope fn() -> List<Step> fails E) fail
   claim before PanelBus.read(_, _) { all_went_well() }
   claim if succeeds { all_went_well() }
 
-  // The list has just the writes that the driver said had failed, but for one that stopped the run.
-  // `run_steps` claims that each listed command has the mark, and that the one that stopped it
-  // hasn't.
+  // The list has every write that the driver didn't confirm, but for one that stopped the run, and
+  // no others. `run_steps` claims that each listed command has the mark, and that a command whose
+  // failure stopped the run hasn't.
   claim if fails Stopped { reason, .. } {
-    failures() == @log.listed_failures() + failure_in(reason)
+    unconfirmed_writes() == @log.listed_writes() + stopping_write(reason)
   } else {
-    failures() == @log.listed_failures()
+    unconfirmed_writes() == @log.listed_writes()
   }
 
   // A read follows a sleep-out that nothing has undone, not even a command that failed.
@@ -153,9 +153,12 @@ fn Runner.run_steps(edit self, take steps: List<Step>, edit history: History) fa
 
   claim if succeeds { @pacer.leaves_no_new_delay((old self).pacer) }
   claim @pacer.admits_any_debt((old self).pacer)
-  claim if succeeds { all_went_well() and failures() == @log.listed_failures() }
+  claim if succeeds {
+    all_went_well() and unconfirmed_writes() == @log.listed_writes()
+  }
+
   claim if fails stop {
-    failures() == @log.listed_failures() + failure_in(stop.reason)
+    unconfirmed_writes() == @log.listed_writes() + stopping_write(stop.reason)
   }
 
   claim if fails stop { names_any_short_read(stop.reason) }
@@ -170,7 +173,7 @@ fn Runner.run_steps(edit self, take steps: List<Step>, edit history: History) fa
 
     // The first step that goes wrong ends the loop.
     invariant all_went_well()
-    invariant unsent_writes() == @log.listed_failures()
+    invariant unconfirmed_writes() == @log.listed_writes()
     invariant @log.shows_every_transfer() and @log.keeps_every_entry()
     invariant @log.began == old @log.began
     invariant @is_awake == was_woken()
@@ -184,7 +187,7 @@ fn Runner.run_steps(edit self, take steps: List<Step>, edit history: History) fa
       match step {
         :send(command) | :send_optional(command) => {
           @send(command, is_optional: step is :send_optional(_))
-          history = proof_only(history + [@log.last_write()])
+          history = proof_only(history + [@log.last_command_turn()])
         }
         :readback(readback) => cursor.enter(@choose_branch(readback, edit history))
         :wait(wait) => match @try_wait(wait, cursor.current.recoveries, edit history) {
@@ -435,14 +438,8 @@ fn Runner.send(edit self, command: Command, is_optional: Bool) fails Reason {
   // These four are this command's share of what `run_steps` claims, which is slow without them.
   claim if fails reason { @log.bears_out(reason, @is_awake) }
   claim if fails reason {
-    if write_outcome returned :interrupted {
-      unsent_writes() == [failure_of(command)]
-        and reason is :interrupted
-        and @log.listed_failures() == (old self).log.listed_failures()
-    } else {
-      (old self).log.listed_failures() + unsent_writes()
-        == @log.listed_failures() + failure_in(reason)
-    }
+    (old self).log.listed_writes() + unconfirmed_writes()
+      == @log.listed_writes() + stopping_write(reason)
   }
 
   claim @is_awake == match writes_made().filter(changes_power).last() {
@@ -464,10 +461,10 @@ fn Runner.send(edit self, command: Command, is_optional: Bool) fails Reason {
   }
 
   claim if succeeds {
-    if @log.last_write() is :passed_over {
+    if @log.last_command_turn() is :passed_over {
       is_optional and @log.actions() == done + [:pass_over(command)]
     } else {
-      @log.last_write() is :sent and @log.actions() == done + [:write(command)]
+      @log.last_command_turn() is :sent and @log.actions() == done + [:write(command)]
     }
   }
 
@@ -478,7 +475,7 @@ fn Runner.send(edit self, command: Command, is_optional: Bool) fails Reason {
 
   started = @pacer.wait() else fail :interrupted
   outcome = write_outcome(PanelBus.write(command.code, command.parameters))
-  @is_awake = is_awake_after(command, was_sent: outcome is :done(_), was_awake: @is_awake)
+  @is_awake = is_awake_after(command, is_confirmed: outcome is :done(_), was_awake: @is_awake)
   match take outcome {
     :done(_) => if not @finish_transfer(started, :wrote(command), command.delay) {
       fail :interrupted

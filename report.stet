@@ -26,7 +26,7 @@ pub fn RunLog.variants(self) -> List<Text> {
 
 // Returns the optional commands that the driver said had failed, in order and with repeats.
 pub fn RunLog.failed_optional_commands(self) -> List<Command> {
-  claim result == @entries.flat_map(optional_failure_in)
+  claim result == @entries.flat_map(listed_command_in)
 
   @entries.filter_map(entry => {
     if entry.event is :optional_failed(command, _) { command } else { none }

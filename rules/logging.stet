@@ -2,7 +2,10 @@
 
 part of panel_init
 
-spec data Write { code: u8, parameters: List<u8>, was_sent: Bool }
+// A write is confirmed if the driver answered `:sent`. One that isn't may still have reached the
+// panel.
+spec data Write { code: u8, parameters: List<u8>, is_confirmed: Bool }
+
 spec data Read { address: u8, size: Int, bytes: List<u8>? }
 
 // Whether the log's writes and reads are just those that the bus was given, with their answers.
@@ -15,7 +18,7 @@ spec fn RunLog.has_only_gained_reads(self, earlier: RunLog) -> Bool {
     and earlier.entries.is_prefix_of(@entries)
     and @keeps_every_entry()
     and @entries.flat_map(write_in) == earlier.entries.flat_map(write_in)
-    and @listed_failures() == earlier.listed_failures()
+    and @listed_writes() == earlier.listed_writes()
     and @entries.flat_map(read_in) == earlier.entries.flat_map(read_in) + reads_made()
 }
 
@@ -23,7 +26,7 @@ spec fn writes_made() -> [Write] {
   PanelBus.write.calls.map(call => Write {
     code: call.args.code,
     parameters: call.args.parameters,
-    was_sent: call.result is some(:sent),
+    is_confirmed: call.result is some(:sent),
   })
 }
 
@@ -35,14 +38,16 @@ spec fn reads_made() -> [Read] {
   })
 }
 
+spec fn write_of(command: Command, is_confirmed: Bool) -> Write {
+  Write { code: command.code, parameters: command.parameters, is_confirmed }
+}
+
 spec fn write_in(entry: Entry) -> [Write] {
   match entry.event {
-    :wrote(Command { code, parameters, .. }) => [Write { code, parameters, was_sent: true }]
-    :write_failed(Command { code, parameters, .. })
-      | :write_interrupted(Command { code, parameters, .. })
-      | :optional_failed(Command { code, parameters, .. }, _) => [
-        Write { code, parameters, was_sent: false },
-      ]
+    :wrote(command) => [write_of(command, is_confirmed: true)]
+    :write_failed(command) | :write_interrupted(command) | :optional_failed(command, _) => [
+      write_of(command, is_confirmed: false),
+    ]
     else => []
   }
 }

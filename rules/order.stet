@@ -40,7 +40,7 @@ type History = ProofOnly<List<Turn>>
 spec type Turn = sent | passed_over | chose(Branch) | tried(List<Entry>)
 
 // The turn of a command that has just been logged.
-spec fn RunLog.last_write(self) -> Turn {
+spec fn RunLog.last_command_turn(self) -> Turn {
   if @entries.last() is some(entry) and entry.event is :optional_failed(_, _) {
     :passed_over
   } else {

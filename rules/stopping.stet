@@ -72,5 +72,5 @@ spec fn changes_power(write: Write) -> Bool {
   write.parameters.is_empty()
     and (write.code == reset_code
       or write.code == sleep_in_code
-      or (write.was_sent and write.code == sleep_out_code))
+      or (write.is_confirmed and write.code == sleep_out_code))
 }
