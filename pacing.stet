@@ -1,5 +1,7 @@
 // Keeps the time before which the panel mustn't be sent another command.
 
+part rules/delays
+
 pub type Delay = Duration where it >= 0s
 
 const clock_tick = 1us
@@ -97,37 +99,4 @@ fn sleep_until(end: MonotonicTime) -> MonotonicTime? {
     if now >= end { return now }
     if Timer.sleep(end - now) is not :woke { return none }
   }
-}
-
-// Whether `ready_at` is a whole delay past a reading of the clock, with its rounding made up for.
-//
-// Keep `Timer.sleep(delay) returned :woke` inside the `or`, and don't bind it to a variable. Here
-// the compiler can see that a driver's own sleeps can't make the claim false. With a variable it
-// can't, and refuses every driver that sleeps. test/misuse.sh has such a driver.
-pub spec fn Pacer.has_started(self, delay: Duration) -> Bool {
-  any read_clock returned ended { @ready_at >= ended + delay }
-    and (delay == 0s
-      or Timer.sleep(delay) returned :woke
-      or any read_clock returned ended { @ready_at >= ended + delay + 1us })
-}
-
-// Whether the clock has been seen to reach `ready_at`.
-pub spec fn Pacer.is_waited_out(self) -> Bool {
-  any read_clock returned now { now >= @ready_at }
-}
-
-// Whether any delay that has been started since `earlier` is waited out.
-pub spec fn Pacer.leaves_no_new_delay(self, earlier: Pacer) -> Bool {
-  @ready_at == earlier.ready_at or @is_waited_out()
-}
-
-// Whether a delay that has been started since `earlier` is only owed because of an interruption,
-// and is otherwise waited out.
-pub spec fn Pacer.admits_any_debt(self, earlier: Pacer) -> Bool {
-  (@ready_at == earlier.ready_at and @owes_delay == earlier.owes_delay)
-    or if @owes_delay { timer_reported_interruption() } else { @is_waited_out() }
-}
-
-pub spec fn timer_reported_interruption() -> Bool {
-  Timer.sleep returned :timed_out | :canceled | :malformed
 }

@@ -6,11 +6,13 @@ pub module
 import runs
 import ./id_pattern
 import ./pacing {
-  Pacer, is_interrupted, is_plainly_interrupted, read_clock, timer_reported_interruption,
+  Pacer, delays_have_elapsed, is_interrupted, is_past_every_delay, is_plainly_interrupted,
+  read_clock, timer_reported_interruption,
 }
 
 part bus, report, steps, variants, waits, wording
-part rules/logging, rules/optional, rules/order, rules/stopping, rules/waiting
+part rules/logging, rules/optional, rules/order, rules/power, rules/reading, rules/stopping
+part rules/waiting
 
 pub type Delay = pacing.Delay
 
@@ -569,54 +571,3 @@ inline fn Runner.finish_transfer(
   @log.add(started, event)
   @pacer.rest(delay)
 }
-
-// The claims above are written in these terms.
-
-// Whether `time` is past the end of every delay that has been started.
-spec fn is_past_every_delay(time: MonotonicTime) -> Bool {
-  every Pacer.rest(pacer, _) returned _ { time >= pacer.ready_at }
-}
-
-// Whether the clock was last seen past every delay, including one that ends at `owed`.
-spec fn delays_have_elapsed(owed: MonotonicTime) -> Bool {
-  last read_clock returned now and now >= owed and is_past_every_delay(now)
-}
-
-spec fn sleep_out_stands() -> Bool {
-  PanelBus.write(sleep_out_code, []) returned :sent
-    and after PanelBus.write(code, parameters) returned _ {
-      if parameters.is_empty() and (code == reset_code or code == sleep_in_code) {
-        PanelBus.write(sleep_out_code, []) returned :sent
-      }
-    }
-}
-
-spec fn reads_were_whole() -> Bool {
-  every PanelBus.read(_, size) returned answer { answer is :answered(bytes) and bytes.size == size }
-}
-
-// Whether a readback that began with the runner in this state may read its next register.
-spec fn Runner.may_read(self) -> Bool {
-  @is_awake and delays_have_elapsed(@pacer.ready_at) and reads_were_whole()
-}
-
-spec fn all_went_well() -> Bool {
-  reads_were_whole()
-    and Runner.send never failed
-    and Runner.choose_branch never failed
-    and Runner.try_wait never failed
-    and write_outcome never returned :interrupted
-}
-
-spec fn names_any_short_read(reason: Reason) -> Bool {
-  every PanelBus.read(address, size) returned answer {
-    if answer is :answered(bytes) and bytes.size < size {
-      reason is :short_read(register, got)
-        and register.address == address
-        and register.size == size
-        and got == bytes
-    }
-  }
-}
-
-spec fn bytes_read() -> [u8] { reads_made().flat_map(read => read.bytes else []) }

@@ -2,6 +2,15 @@
 
 part of panel_init
 
+// Whether nothing has happened yet that has to stop the run.
+spec fn all_went_well() -> Bool {
+  reads_were_whole()
+    and Runner.send never failed
+    and Runner.choose_branch never failed
+    and Runner.try_wait never failed
+    and write_outcome never returned :interrupted
+}
+
 // Whether `reason` really happened. One that's about a transfer has to be about the last one.
 spec fn RunLog.bears_out(self, reason: Reason, is_awake: Bool) -> Bool {
   match reason {
@@ -61,16 +70,4 @@ spec fn Reason.is_about_running_out(self, wait: Wait) -> Bool {
 
 spec fn RunLog.ends_with(self, event: Event) -> Bool {
   @entries.last() is some(entry) and entry.event == event
-}
-
-// Whether this run has sent a sleep-out that no reset or sleep-in, even a failed one, has undone.
-spec fn was_woken() -> Bool {
-  writes_made().filter(changes_power).last() is some(write) and write.code == sleep_out_code
-}
-
-spec fn changes_power(write: Write) -> Bool {
-  write.parameters.is_empty()
-    and (write.code == reset_code
-      or write.code == sleep_in_code
-      or (write.is_confirmed and write.code == sleep_out_code))
 }
