@@ -21,7 +21,7 @@ pub fn read_clock() -> MonotonicTime {
 // This one takes no time, so the runner can ask it in a run that's going well. But it misses an
 // interruption in a test that uses `calls` or `answer_next`, where a sleep of 0s always wakes.
 pub fn is_plainly_interrupted() -> Bool {
-  claim result == timer_reported_interruption()
+  claim if result { timer_reported_interruption() } else { Timer.sleep returned :woke }
 
   Timer.sleep(0s) is not :woke
 }
@@ -51,6 +51,7 @@ pub fn Pacer.new() -> Pacer { Pacer { ready_at: MonotonicTime.distant_past() } }
 pub fn Pacer.wait(edit self) -> MonotonicTime? {
   claim if result is some(now) { last read_clock returned now and now >= @ready_at }
   claim (result is none) == timer_reported_interruption()
+  claim if result is not none { @is_waited_out() }
   claim @ready_at == old @ready_at and @owes_delay == (old @owes_delay and result is none)
 
   now = try sleep_until(@ready_at)

@@ -1,18 +1,22 @@
 // Brings up a display panel by sending it an init sequence, which can read the panel's ID registers
 // and choose a variant for its revision, and wait until the panel says that it's ready.
+//
+// Each of the runner's functions starts with its rules, under sentences that say what they mean.
+// Invariants, and the claims below "For the prover", only help to prove those, so a reader can skip
+// them. rules/ defines the terms of both, and rules/handover.stet says why some are repeated.
 
 pub module
 
 import runs
 import ./id_pattern
 import ./pacing {
-  Pacer, delays_have_elapsed, is_interrupted, is_past_every_delay, is_plainly_interrupted,
-  read_clock, timer_reported_interruption,
+  Pacer, delays_have_elapsed, is_interrupted, is_plainly_interrupted, read_clock,
+  timer_reported_interruption,
 }
 
 part bus, report, steps, variants, waits, wording
-part rules/logging, rules/optional, rules/order, rules/power, rules/reading, rules/stopping
-part rules/waiting
+part rules/handover, rules/logging, rules/optional, rules/order, rules/power, rules/reading
+part rules/stopping, rules/waiting
 
 pub type Delay = pacing.Delay
 
@@ -39,7 +43,7 @@ pub fn Runner.run<E>(edit self, sequence: scope fn() -> List<Step> fails E) fail
   claim never uses PanelBus except [Runner.send, Runner.read]
   claim before PanelBus.write(_, _) { delays_have_elapsed((old self).pacer.ready_at) }
   claim before PanelBus.read(_, _) { delays_have_elapsed((old self).pacer.ready_at) }
-  claim @pacer.ready_at >= old @pacer.ready_at and is_past_every_delay(@pacer.ready_at)
+  claim @pacer.keeps_every_delay((old self).pacer)
 
   // However the run ends, its caller can use the bus at once, unless it's told of an interruption.
   // It's only told of one that happened.
@@ -59,7 +63,7 @@ pub fn Runner.run<E>(edit self, sequence: scope fn() -> List<Step> fails E) fail
   // no others. `run_steps` claims that each listed command has the mark, and that a command whose
   // failure stopped the run hasn't.
   claim if fails Stopped { reason, .. } {
-    unconfirmed_writes() == @log.listed_writes() + stopping_write(reason)
+    unconfirmed_writes() == @log.listed_writes() + @log.stopping_write(reason)
   } else {
     unconfirmed_writes() == @log.listed_writes()
   }
@@ -134,17 +138,21 @@ fn Runner.run_steps(edit self, take steps: List<Step>, edit history: History) fa
     }
   }
 
-  // Here and in the helpers below, claims like these pass on what the ones on `run` need. Without
-  // them its proof has to search the helpers' code, which is slow and can fail.
-  claim before PanelBus.write(_, _) {
-    delays_have_elapsed((old self).pacer.ready_at) and all_went_well()
+  // For the prover.
+  claim before PanelBus.write(_, _) { (old self).may_transfer() }
+  claim before PanelBus.read(_, _) { (old self).may_transfer() }
+  claim before PanelBus.read(_, _) { sleep_out_stands() }
+  claim @pacer.follows((old self).pacer)
+  claim @log.shows_every_transfer() and @log.extends((old self).log)
+  claim if succeeds { @pacer.leaves_no_new_delay((old self).pacer) }
+  claim if succeeds { all_went_well() }
+  claim if succeeds { unconfirmed_writes() == @log.listed_writes() }
+  claim if fails stop {
+    unconfirmed_writes() == @log.listed_writes() + @log.stopping_write(stop.reason)
   }
 
-  claim before PanelBus.read(_, _) {
-    delays_have_elapsed((old self).pacer.ready_at) and all_went_well() and sleep_out_stands()
-  }
-
-  claim @pacer.ready_at >= old @pacer.ready_at and is_past_every_delay(@pacer.ready_at)
+  claim if fails stop { names_any_short_read(stop.reason) }
+  claim if fails stop { @log.bears_out(stop.reason, was_woken()) }
   claim if fails stop {
     if stop.was_interrupted() {
       timer_reported_interruption()
@@ -153,31 +161,13 @@ fn Runner.run_steps(edit self, take steps: List<Step>, edit history: History) fa
     }
   }
 
-  claim if succeeds { @pacer.leaves_no_new_delay((old self).pacer) }
-  claim @pacer.admits_any_debt((old self).pacer)
-  claim if succeeds {
-    all_went_well() and unconfirmed_writes() == @log.listed_writes()
-  }
-
-  claim if fails stop {
-    unconfirmed_writes() == @log.listed_writes() + stopping_write(stop.reason)
-  }
-
-  claim if fails stop { names_any_short_read(stop.reason) }
-  claim if fails stop { @log.bears_out(stop.reason, was_woken()) }
-  claim @log.shows_every_transfer() and @log.keeps_every_entry() and @log.began == old @log.began
-
   var cursor = Cursor.new(steps)
   while cursor.next() is some(step) {
-    invariant @pacer.ready_at >= old @pacer.ready_at and is_past_every_delay(@pacer.ready_at)
-    invariant @pacer.leaves_no_new_delay((old self).pacer)
-    invariant @pacer.admits_any_debt((old self).pacer)
-
-    // The first step that goes wrong ends the loop.
+    invariant @pacer.has_rested_since((old self).pacer)
+    invariant @log.shows_every_transfer() and @log.extends((old self).log)
     invariant all_went_well()
     invariant unconfirmed_writes() == @log.listed_writes()
-    invariant @log.shows_every_transfer() and @log.keeps_every_entry()
-    invariant @log.began == old @log.began
+    invariant @log.interrupted_command() is none
     invariant @is_awake == was_woken()
 
     // The prover can do without this, but only by a long search.
@@ -204,6 +194,7 @@ fn Runner.run_steps(edit self, take steps: List<Step>, edit history: History) fa
   }
 }
 
+// Reads a readback's registers, and returns the branch that its function picks.
 fn Runner.choose_branch(edit self, readback: Readback, edit history: History) -> Branch
     fails Reason {
   spec done = (old self).log.actions()
@@ -221,24 +212,19 @@ fn Runner.choose_branch(edit self, readback: Readback, edit history: History) ->
   // or nothing could stop one that keeps choosing itself.
   claim before Readback.ask(_, _, _) { PanelBus.read called or Timer.sleep returned :woke }
 
+  // It returns the branch that was chosen, and logs its name after the reads.
   claim identical(history, if succeeds { old history + [:chose(result)] } else { old history })
   claim if succeeds {
     Readback.ask returned _ and @log.actions() == done + reads + [:choose(result.name)]
   }
 
+  // For the prover.
   claim if fails { @log.is_partway(done, reads) }
   claim if fails reason { reason.is_about(:readback(readback)) }
-
   claim before PanelBus.read(_, _) { (old self).may_read() }
-  claim @pacer.ready_at >= old @pacer.ready_at and is_past_every_delay(@pacer.ready_at)
-  claim if succeeds { @pacer.leaves_no_new_delay((old self).pacer) }
-  claim @pacer.admits_any_debt((old self).pacer)
-  claim if succeeds { reads_were_whole() }
-  claim if fails reason {
-    names_any_short_read(reason) and @log.bears_out(reason, @is_awake)
-  }
-
-  claim @log.has_only_gained_reads((old self).log)
+  claim if succeeds { @has_read_well(old self) }
+  claim if fails reason { @has_stopped_reading(old self, reason) }
+  claim if fails reason { @log.bears_out(reason, @is_awake) }
 
   if readback.registers.is_empty() and is_plainly_interrupted() { fail :interrupted }
   id = @read_id(readback.registers)
@@ -254,10 +240,12 @@ fn Runner.choose_branch(edit self, readback: Readback, edit history: History) ->
   branch
 }
 
+// Reads the registers in order, and joins their bytes.
 fn Runner.read_id(edit self, registers: [Register]) -> List<u8> fails Reason {
   spec done = (old self).log.actions()
   spec reads = registers.map(register => Action.read(register))
 
+  // For the prover.
   claim if succeeds {
     result == bytes_read()
       and PanelBus.read.calls.size == registers.size
@@ -266,28 +254,19 @@ fn Runner.read_id(edit self, registers: [Register]) -> List<u8> fails Reason {
 
   claim if fails { @log.is_partway(done, reads) }
   claim if fails reason { reason.is_about_reading(registers) }
-
   claim before PanelBus.read(_, _) { (old self).may_read() }
-  claim @pacer.ready_at >= old @pacer.ready_at and is_past_every_delay(@pacer.ready_at)
-  claim if succeeds { @pacer.leaves_no_new_delay((old self).pacer) }
-  claim @pacer.admits_any_debt((old self).pacer)
-  claim if succeeds { reads_were_whole() }
-  claim if fails reason {
-    names_any_short_read(reason) and @log.bears_out(reason, @is_awake)
-  }
-
-  claim @log.has_only_gained_reads((old self).log)
+  claim if succeeds { @has_read_well(old self) }
+  claim if fails reason { @has_stopped_reading(old self, reason) }
+  claim if fails reason { @log.bears_out(reason, @is_awake) }
 
   var id = List<u8>()
   for at, register in registers {
     invariant id == bytes_read() and PanelBus.read.calls.size == at
     invariant @log.actions() == done + reads[..at]
-    invariant @pacer.ready_at >= old @pacer.ready_at and is_past_every_delay(@pacer.ready_at)
-    invariant @pacer.leaves_no_new_delay((old self).pacer)
-    invariant @pacer.admits_any_debt((old self).pacer)
-    invariant reads_were_whole()
     invariant at == 0 or @is_awake
+    invariant @pacer.has_rested_since((old self).pacer)
     invariant @log.has_only_gained_reads((old self).log)
+    invariant reads_were_whole()
 
     id.append(@read(register))
   }
@@ -317,27 +296,26 @@ fn Runner.try_wait(edit self, wait: Wait, recoveries: Retries, edit history: His
       and identical(history, old history + [:tried(reads)])
   }
 
+  // It only gives up if the wait ran out, and no retry is left.
+  claim if fails reason {
+    if reason is :not_ready(_) {
+      wait.runs_out_in(@log.since(done.size)) and recoveries >= wait.retries
+    }
+  }
+
+  // For the prover.
   claim if fails {
     @log.is_partway_through(done, wait) and identical(history, old history)
   }
 
   claim if fails reason {
-    (reason.is_about_reading([wait.register]) or reason.is_about_running_out(wait))
-      and if reason is :not_ready(_) {
-        wait.runs_out_in(@log.since(done.size)) and recoveries >= wait.retries
-      }
+    reason.is_about_reading([wait.register]) or reason.is_about_running_out(wait)
   }
 
   claim before PanelBus.read(_, _) { (old self).may_read() }
-  claim @pacer.ready_at >= old @pacer.ready_at and is_past_every_delay(@pacer.ready_at)
-  claim if succeeds { @pacer.leaves_no_new_delay((old self).pacer) }
-  claim @pacer.admits_any_debt((old self).pacer)
-  claim if succeeds { reads_were_whole() }
-  claim if fails reason {
-    names_any_short_read(reason) and @log.bears_out(reason, @is_awake)
-  }
-
-  claim @log.has_only_gained_reads((old self).log)
+  claim if succeeds { @has_read_well(old self) }
+  claim if fails reason { @has_stopped_reading(old self, reason) }
+  claim if fails reason { @log.bears_out(reason, @is_awake) }
 
   answer = @poll(wait)
   if wait.accepts(answer) {
@@ -377,19 +355,13 @@ fn Runner.poll(edit self, wait: Wait) -> List<u8> fails Reason {
     any read_clock returned now { wait.is_past_every_interval(now) }
   }
 
+  // For the prover.
   claim @log.is_partway_through(done, wait)
   claim if fails reason { reason.is_about_reading([wait.register]) }
-
   claim before PanelBus.read(_, _) { (old self).may_read() }
-  claim @pacer.ready_at >= old @pacer.ready_at and is_past_every_delay(@pacer.ready_at)
-  claim if succeeds { @pacer.leaves_no_new_delay((old self).pacer) }
-  claim @pacer.admits_any_debt((old self).pacer)
-  claim if succeeds { reads_were_whole() }
-  claim if fails reason {
-    names_any_short_read(reason) and @log.bears_out(reason, @is_awake)
-  }
-
-  claim @log.has_only_gained_reads((old self).log)
+  claim if succeeds { @has_read_well(old self) }
+  claim if fails reason { @has_stopped_reading(old self, reason) }
+  claim if fails reason { @log.bears_out(reason, @is_awake) }
 
   first = @log.entries.size
   loop {
@@ -397,11 +369,9 @@ fn Runner.poll(edit self, wait: Wait) -> List<u8> fails Reason {
     invariant @log.is_partway_through(done, wait)
     invariant Pacer.rest never called
       or any read_clock returned now { wait.is_past_every_interval(now) }
-    invariant @pacer.ready_at >= old @pacer.ready_at and is_past_every_delay(@pacer.ready_at)
-    invariant @pacer.leaves_no_new_delay((old self).pacer)
-    invariant @pacer.admits_any_debt((old self).pacer)
-    invariant reads_were_whole()
+    invariant @pacer.has_rested_since((old self).pacer)
     invariant @log.has_only_gained_reads((old self).log)
+    invariant reads_were_whole()
 
     answer = @read(wait.register)
     elapsed = @log.entries[@log.entries.size - 1].at - @log.entries[first].at
@@ -412,68 +382,51 @@ fn Runner.poll(edit self, wait: Wait) -> List<u8> fails Reason {
   }
 }
 
+// Writes one command, and waits out its delay.
 fn Runner.send(edit self, command: Command, is_optional: Bool) fails Reason {
-  spec done = (old self).log.actions()
-
+  // The bus is given just this command, at most once, when every delay has elapsed. The command's
+  // own delay starts however it goes.
+  claim PanelBus.write.calls.size <= 1
   claim before PanelBus.write(code, parameters) {
-    code == command.code
-      and parameters == command.parameters
-      and last read_clock returned now
-      and now >= (old self).pacer.ready_at
+    code == command.code and parameters == command.parameters
   }
 
+  claim before PanelBus.write(_, _) { delays_have_elapsed((old self).pacer.ready_at) }
   claim after PanelBus.write returned _ { @pacer.has_started(command.delay) }
-  claim @pacer.ready_at >= old @pacer.ready_at
-  claim if succeeds { @pacer.leaves_no_new_delay((old self).pacer) }
-  claim @pacer.admits_any_debt((old self).pacer)
-  claim PanelBus.write.calls.size <= 1
+
+  // It's logged with its outcome, and the time that it started.
+  claim before PanelBus.write(_, _) { is_at_start_time() }
+  claim @log.has_gained((old self).log, write_event(command, is_optional))
+
+  // The run only goes on past a command that was sent, or an optional one that the driver failed.
   claim if succeeds {
     PanelBus.write returned :sent
       or (is_optional
         and (PanelBus.write returned :failed(_) | :malformed or is_interrupted returned false))
   }
 
+  // A stop is about this command, and only an interruption can stop an optional one.
   claim if fails reason {
     if is_optional { reason is :interrupted } else { reason.is_about_writing(command) }
   }
 
-  // These four are this command's share of what `run_steps` claims, which is slow without them.
-  claim if fails reason { @log.bears_out(reason, @is_awake) }
-  claim if fails reason {
-    (old self).log.listed_writes() + unconfirmed_writes()
-      == @log.listed_writes() + stopping_write(reason)
-  }
-
-  claim @is_awake == match writes_made().filter(changes_power).last() {
-    some(write) => write.code == sleep_out_code
-    none => old @is_awake
-  }
-
-  claim if succeeds and @is_awake {
-    PanelBus.write(sleep_out_code, []) returned :sent
-      or (old @is_awake
-        and PanelBus.write(reset_code, []) never called
-        and PanelBus.write(sleep_in_code, []) never called)
-  }
-
-  claim before PanelBus.write(_, _) { is_at_start_time() }
-  claim @log.has_gained((old self).log, write_event(command, is_optional))
+  // An interrupted write stops the run for that reason.
   claim if PanelBus.write called and @log.ends_with(:write_interrupted(command)) {
     fails Reason.interrupted
   }
 
-  claim if succeeds {
-    if @log.last_command_turn() is :passed_over {
-      is_optional and @log.actions() == done + [:pass_over(command)]
-    } else {
-      @log.last_command_turn() is :sent and @log.actions() == done + [:write(command)]
-    }
+  // For the prover.
+  proved require @log.interrupted_command() is none
+  claim @is_awake == is_left_awake(old @is_awake)
+  claim if succeeds and @is_awake { may_count_as_awake(old @is_awake) }
+  claim @pacer.follows((old self).pacer) and @log.has_only_gained_writes((old self).log)
+  claim if succeeds { @pacer.leaves_no_new_delay((old self).pacer) }
+  claim if succeeds { @log.has_taken((old self).log, command, is_optional) }
+  claim if fails reason {
+    @log.has_stopped_at((old self).log, command, is_optional, reason)
   }
 
-  claim if fails {
-    @log.is_partway(done, [:write(command)])
-      or (is_optional and @log.is_partway(done, [:pass_over(command)]))
-  }
+  claim if fails reason { @log.bears_out(reason, @is_awake) }
 
   started = @pacer.wait() else fail :interrupted
   outcome = write_outcome(PanelBus.write(command.code, command.parameters))
@@ -499,22 +452,25 @@ fn Runner.send(edit self, command: Command, is_optional: Bool) fails Reason {
   }
 }
 
+// Reads one register, and waits out its delay.
 fn Runner.read(edit self, register: Register) -> List<u8> fails Reason {
   spec done = (old self).log.actions()
 
+  // The bus is asked for just this register, at most once, when the panel is awake and every delay
+  // has elapsed. The register's own delay starts however it goes.
+  claim PanelBus.read.calls.size <= 1
   claim before PanelBus.read(address, size) {
-    address == register.address
-      and size == register.size
-      and (old self).is_awake
-      and last read_clock returned now
-      and now >= (old self).pacer.ready_at
+    address == register.address and size == register.size
   }
 
+  claim before PanelBus.read(_, _) { (old self).may_read() }
   claim after PanelBus.read returned _ { @pacer.has_started(register.delay) }
-  claim @pacer.ready_at >= old @pacer.ready_at
-  claim if succeeds { @pacer.leaves_no_new_delay((old self).pacer) }
-  claim @pacer.admits_any_debt((old self).pacer)
-  claim PanelBus.read.calls.size <= 1
+
+  // It's logged with its outcome, and the time that it started.
+  claim before PanelBus.read(_, _) { is_at_start_time() }
+  claim @log.has_gained((old self).log, read_event(register))
+
+  // It returns the whole register, as the driver gave it. A short read stops the run.
   claim if succeeds {
     result.size == register.size and PanelBus.read returned :answered(result)
   }
@@ -525,15 +481,17 @@ fn Runner.read(edit self, register: Register) -> List<u8> fails Reason {
     }
   }
 
-  claim if fails reason { reason.is_about_reading([register]) }
-  claim if fails reason { @log.bears_out(reason, @is_awake) }
-  claim before PanelBus.read(_, _) { is_at_start_time() }
-  claim @log.has_gained((old self).log, read_event(register))
+  // An interrupted read stops the run for that reason.
   claim if PanelBus.read called and @log.ends_with(:read_interrupted(register)) {
     fails Reason.interrupted
   }
 
+  // For the prover.
   claim @log.actions() == done + [:read(register)] or (fails and @log.actions() == done)
+  claim if fails reason { reason.is_about_reading([register]) }
+  claim if succeeds { @has_read_well(old self) }
+  claim if fails reason { @has_stopped_reading(old self, reason) }
+  claim if fails reason { @log.bears_out(reason, @is_awake) }
 
   // A sleeping panel can answer with anything, which could then match the wrong variant.
   if not @is_awake { fail :asleep(register) }

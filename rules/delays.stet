@@ -3,7 +3,7 @@
 part of pacing
 
 // Whether `time` is past the end of every delay that has been started.
-pub spec fn is_past_every_delay(time: MonotonicTime) -> Bool {
+spec fn is_past_every_delay(time: MonotonicTime) -> Bool {
   every Pacer.rest(pacer, _) returned _ { time >= pacer.ready_at }
 }
 
@@ -34,11 +34,22 @@ pub spec fn Pacer.leaves_no_new_delay(self, earlier: Pacer) -> Bool {
   @ready_at == earlier.ready_at or @is_waited_out()
 }
 
-// Whether a delay that has been started since `earlier` is only owed because of an interruption,
-// and is otherwise waited out.
-pub spec fn Pacer.admits_any_debt(self, earlier: Pacer) -> Bool {
-  (@ready_at == earlier.ready_at and @owes_delay == earlier.owes_delay)
-    or if @owes_delay { timer_reported_interruption() } else { @is_waited_out() }
+// Whether `ready_at` is past every delay, from `earlier` or since.
+pub spec fn Pacer.keeps_every_delay(self, earlier: Pacer) -> Bool {
+  @ready_at >= earlier.ready_at and is_past_every_delay(@ready_at)
+}
+
+// Whether it also knows what it owes. A delay that has been started since `earlier` is either owed,
+// after an interruption, or waited out.
+pub spec fn Pacer.follows(self, earlier: Pacer) -> Bool {
+  @keeps_every_delay(earlier)
+    and ((@ready_at == earlier.ready_at and @owes_delay == earlier.owes_delay)
+      or if @owes_delay { timer_reported_interruption() } else { @is_waited_out() })
+}
+
+// Whether it has also waited out each of those delays.
+pub spec fn Pacer.has_rested_since(self, earlier: Pacer) -> Bool {
+  @follows(earlier) and @leaves_no_new_delay(earlier)
 }
 
 // Whether any sleep has been interrupted. To the proofs, that's what an interruption is.

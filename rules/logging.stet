@@ -13,15 +13,6 @@ spec fn RunLog.shows_every_transfer(self) -> Bool {
   @entries.flat_map(write_in) == writes_made() and @entries.flat_map(read_in) == reads_made()
 }
 
-spec fn RunLog.has_only_gained_reads(self, earlier: RunLog) -> Bool {
-  @began == earlier.began
-    and earlier.entries.is_prefix_of(@entries)
-    and @keeps_every_entry()
-    and @entries.flat_map(write_in) == earlier.entries.flat_map(write_in)
-    and @listed_writes() == earlier.listed_writes()
-    and @entries.flat_map(read_in) == earlier.entries.flat_map(read_in) + reads_made()
-}
-
 spec fn writes_made() -> [Write] {
   PanelBus.write.calls.map(call => Write {
     code: call.args.code,

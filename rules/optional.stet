@@ -16,10 +16,21 @@ spec fn listed_command_in(entry: Entry) -> [Command] {
 }
 
 // The write that ended the run, by failing or by being interrupted. It's empty if no write did.
-spec fn stopping_write(reason: Reason) -> [Write] {
+spec fn RunLog.stopping_write(self, reason: Reason) -> [Write] {
   match reason {
     :write_failed(command, _) => [write_of(command, is_confirmed: false)]
-    :interrupted if write_outcome returned :interrupted => writes_made().last_items(1)
-    else => []
+    else => if @interrupted_command() is some(command) {
+      [write_of(command, is_confirmed: false)]
+    } else {
+      []
+    }
+  }
+}
+
+spec fn RunLog.interrupted_command(self) -> Command? {
+  if @entries.last() is some(entry) and entry.event is :write_interrupted(command) {
+    command
+  } else {
+    none
   }
 }

@@ -18,8 +18,3 @@ spec fn names_any_short_read(reason: Reason) -> Bool {
 }
 
 spec fn bytes_read() -> [u8] { reads_made().flat_map(read => read.bytes else []) }
-
-// Whether a readback that began with the runner in this state may read its next register.
-spec fn Runner.may_read(self) -> Bool {
-  @is_awake and delays_have_elapsed(@pacer.ready_at) and reads_were_whole()
-}
