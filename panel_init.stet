@@ -1,9 +1,9 @@
 // Brings up a display panel by sending it an init sequence, which can read the panel's ID registers
 // and choose a variant for its revision, and wait until the panel says that it's ready.
 //
-// Each of the runner's functions starts with its rules, under sentences that say what they mean.
-// Invariants, and the claims below "For the prover", only help to prove those, so a reader can skip
-// them. rules/ defines the terms of both, and rules/handover.stet says why some are repeated.
+// The runner is here and in runner/. Each of its functions starts with its rules, under sentences
+// that say what they mean. Invariants, and the claims below "For the prover", only help to prove
+// those. rules/ defines the terms of both, and rules/handover.stet says why some are repeated.
 
 pub module
 
@@ -15,6 +15,7 @@ import ./pacing {
 }
 
 part bus, report, steps, variants, waits, wording
+part runner/polling, runner/readbacks, runner/transfers
 part rules/handover, rules/logging, rules/optional, rules/order, rules/power, rules/reading
 part rules/stopping, rules/waiting
 
@@ -111,6 +112,7 @@ pub fn Runner.run<E>(edit self, sequence: scope fn() -> List<Step> fails E) fail
   runs.keeping(() => @run_steps(sequence(), edit history))
 }
 
+// Takes each step in turn, and turns a step's failure into a stop.
 fn Runner.run_steps(edit self, take steps: List<Step>, edit history: History) fails Stopped {
   proved require @log.entries.is_empty()
     and history.is_empty()
@@ -188,344 +190,9 @@ fn Runner.run_steps(edit self, take steps: List<Step>, edit history: History) fa
         }
       }
     } catch reason {
+      // A transfer that went wrong keeps its reason, even if its delay was then cut short.
       was_also_interrupted = @pacer.owes_delay and reason is not :interrupted
       fail Stopped { place: cursor.place(), reason, was_also_interrupted }
     }
   }
-}
-
-// Reads a readback's registers, and returns the branch that its function picks.
-fn Runner.choose_branch(edit self, readback: Readback, edit history: History) -> Branch
-    fails Reason {
-  spec done = (old self).log.actions()
-  spec reads = readback.reads()
-
-  // The choice is made once, from the bytes of all the registers, joined in order.
-  claim before Readback.ask(_, id, _) {
-    id == bytes_read()
-      and reads_were_whole()
-      and PanelBus.read.calls.size == readback.registers.size
-      and Readback.ask never called
-  }
-
-  // A deadline or a cancel only arrives at a wait. Each command has one, and so must each readback,
-  // or nothing could stop one that keeps choosing itself.
-  claim before Readback.ask(_, _, _) { PanelBus.read called or Timer.sleep returned :woke }
-
-  // It returns the branch that was chosen, and logs its name after the reads.
-  claim identical(history, if succeeds { old history + [:chose(result)] } else { old history })
-  claim if succeeds {
-    Readback.ask returned _ and @log.actions() == done + reads + [:choose(result.name)]
-  }
-
-  // For the prover.
-  claim if fails { @log.is_partway(done, reads) }
-  claim if fails reason { reason.is_about(:readback(readback)) }
-  claim before PanelBus.read(_, _) { (old self).may_read() }
-  claim if succeeds { @has_read_well(old self) }
-  claim if fails reason { @has_stopped_reading(old self, reason) }
-  claim if fails reason { @log.bears_out(reason, @is_awake) }
-
-  if readback.registers.is_empty() and is_plainly_interrupted() { fail :interrupted }
-  id = @read_id(readback.registers)
-  choice = readback.ask(id, edit history) catch problem {
-    match problem {
-      BadVariant(bad) => fail :bad_variant(bad)
-      BadWait(bad) => fail :bad_wait(bad)
-    }
-  }
-
-  branch = take choice else fail :no_variant(id)
-  @log.add(read_clock(), :chose(branch.name))
-  branch
-}
-
-// Reads the registers in order, and joins their bytes.
-fn Runner.read_id(edit self, registers: [Register]) -> List<u8> fails Reason {
-  spec done = (old self).log.actions()
-  spec reads = registers.map(register => Action.read(register))
-
-  // For the prover.
-  claim if succeeds {
-    result == bytes_read()
-      and PanelBus.read.calls.size == registers.size
-      and @log.actions() == done + reads
-  }
-
-  claim if fails { @log.is_partway(done, reads) }
-  claim if fails reason { reason.is_about_reading(registers) }
-  claim before PanelBus.read(_, _) { (old self).may_read() }
-  claim if succeeds { @has_read_well(old self) }
-  claim if fails reason { @has_stopped_reading(old self, reason) }
-  claim if fails reason { @log.bears_out(reason, @is_awake) }
-
-  var id = List<u8>()
-  for at, register in registers {
-    invariant id == bytes_read() and PanelBus.read.calls.size == at
-    invariant @log.actions() == done + reads[..at]
-    invariant at == 0 or @is_awake
-    invariant @pacer.has_rested_since((old self).pacer)
-    invariant @log.has_only_gained_reads((old self).log)
-    invariant reads_were_whole()
-
-    id.append(@read(register))
-  }
-
-  id
-}
-
-// Tries a wait that has had this many recoveries.
-fn Runner.try_wait(edit self, wait: Wait, recoveries: Retries, edit history: History) -> TryResult
-    fails Reason {
-  spec done = (old self).log.actions()
-
-  // The sequence only goes on if the last read matched.
-  claim if succeeds and result is :matched {
-    wait.is_met_by(@log.since(done.size))
-      and @log.is_partway_through(done, wait)
-      and identical(history, old history + [:tried(@log.since(done.size))])
-  }
-
-  // A recovery only starts if the wait ran out, and a retry is left.
-  claim if succeeds and result is :needs_recovery {
-    added = @log.since(done.size)
-    reads = added[..max(added.size - 1, 0)]
-    wait.runs_out_in(reads)
-      and recoveries < wait.retries
-      and @log.actions() == done + wait.reads(reads.size) + [:recover(recoveries + 1, wait.retries)]
-      and identical(history, old history + [:tried(reads)])
-  }
-
-  // It only gives up if the wait ran out, and no retry is left.
-  claim if fails reason {
-    if reason is :not_ready(_) {
-      wait.runs_out_in(@log.since(done.size)) and recoveries >= wait.retries
-    }
-  }
-
-  // For the prover.
-  claim if fails {
-    @log.is_partway_through(done, wait) and identical(history, old history)
-  }
-
-  claim if fails reason {
-    reason.is_about_reading([wait.register]) or reason.is_about_running_out(wait)
-  }
-
-  claim before PanelBus.read(_, _) { (old self).may_read() }
-  claim if succeeds { @has_read_well(old self) }
-  claim if fails reason { @has_stopped_reading(old self, reason) }
-  claim if fails reason { @log.bears_out(reason, @is_awake) }
-
-  answer = @poll(wait)
-  if wait.accepts(answer) {
-    history = proof_only(history + [:tried(@log.since(done.size))])
-    return :matched
-  }
-
-  if recoveries >= wait.retries {
-    fail :not_ready(NotReady {
-      register: wait.register,
-      answer,
-      mask: wait.mask,
-      value: wait.wanted,
-    })
-  }
-
-  // A deadline or a cancel that came during the last read may not have been noticed yet.
-  if is_plainly_interrupted() { fail :interrupted }
-  history = proof_only(history + [:tried(@log.since(done.size))])
-  @log.add(read_clock(), :recovery(recoveries + 1, wait.retries))
-  :needs_recovery
-}
-
-// Reads the wait's register until an answer matches or the wait runs out, and returns the last one.
-fn Runner.poll(edit self, wait: Wait) -> List<u8> fails Reason {
-  spec done = (old self).log.actions()
-
-  // It ends at the first read that matches or runs out, and no sooner.
-  claim if succeeds {
-    reads = @log.since(done.size)
-    (wait.is_met_by(reads) or wait.runs_out_in(reads))
-      and @log.ends_with(:read(wait.register, result))
-  }
-
-  // Each read is a whole interval after the end of the one before.
-  claim before PanelBus.read(_, _) {
-    any read_clock returned now { wait.is_past_every_interval(now) }
-  }
-
-  // For the prover.
-  claim @log.is_partway_through(done, wait)
-  claim if fails reason { reason.is_about_reading([wait.register]) }
-  claim before PanelBus.read(_, _) { (old self).may_read() }
-  claim if succeeds { @has_read_well(old self) }
-  claim if fails reason { @has_stopped_reading(old self, reason) }
-  claim if fails reason { @log.bears_out(reason, @is_awake) }
-
-  first = @log.entries.size
-  loop {
-    invariant wait.goes_on_through(@log.since(first), @log.entries.size - first)
-    invariant @log.is_partway_through(done, wait)
-    invariant Pacer.rest never called
-      or any read_clock returned now { wait.is_past_every_interval(now) }
-    invariant @pacer.has_rested_since((old self).pacer)
-    invariant @log.has_only_gained_reads((old self).log)
-    invariant reads_were_whole()
-
-    answer = @read(wait.register)
-    elapsed = @log.entries[@log.entries.size - 1].at - @log.entries[first].at
-    if wait.accepts(answer) or elapsed >= wait.limit { return answer }
-
-    // The read has waited out the register's delay, which counts toward the interval.
-    if not @pacer.linger(wait.interval - wait.register.delay) { fail :interrupted }
-  }
-}
-
-// Writes one command, and waits out its delay.
-fn Runner.send(edit self, command: Command, is_optional: Bool) fails Reason {
-  // The bus is given just this command, at most once, when every delay has elapsed. The command's
-  // own delay starts however it goes.
-  claim PanelBus.write.calls.size <= 1
-  claim before PanelBus.write(code, parameters) {
-    code == command.code and parameters == command.parameters
-  }
-
-  claim before PanelBus.write(_, _) { delays_have_elapsed((old self).pacer.ready_at) }
-  claim after PanelBus.write returned _ { @pacer.has_started(command.delay) }
-
-  // It's logged with its outcome, and the time that it started.
-  claim before PanelBus.write(_, _) { is_at_start_time() }
-  claim @log.has_gained((old self).log, write_event(command, is_optional))
-
-  // The run only goes on past a command that was sent, or an optional one that the driver failed.
-  claim if succeeds {
-    PanelBus.write returned :sent
-      or (is_optional
-        and (PanelBus.write returned :failed(_) | :malformed or is_interrupted returned false))
-  }
-
-  // A stop is about this command, and only an interruption can stop an optional one.
-  claim if fails reason {
-    if is_optional { reason is :interrupted } else { reason.is_about_writing(command) }
-  }
-
-  // An interrupted write stops the run for that reason.
-  claim if PanelBus.write called and @log.ends_with(:write_interrupted(command)) {
-    fails Reason.interrupted
-  }
-
-  // For the prover.
-  proved require @log.interrupted_command() is none
-  claim @is_awake == is_left_awake(old @is_awake)
-  claim if succeeds and @is_awake { may_count_as_awake(old @is_awake) }
-  claim @pacer.follows((old self).pacer) and @log.has_only_gained_writes((old self).log)
-  claim if succeeds { @pacer.leaves_no_new_delay((old self).pacer) }
-  claim if succeeds { @log.has_taken((old self).log, command, is_optional) }
-  claim if fails reason {
-    @log.has_stopped_at((old self).log, command, is_optional, reason)
-  }
-
-  claim if fails reason { @log.bears_out(reason, @is_awake) }
-
-  started = @pacer.wait() else fail :interrupted
-  outcome = write_outcome(PanelBus.write(command.code, command.parameters))
-  @is_awake = is_awake_after(command, is_confirmed: outcome is :done(_), was_awake: @is_awake)
-  match take outcome {
-    :done(_) => if not @finish_transfer(started, :wrote(command), command.delay) {
-      fail :interrupted
-    }
-    :failed(why) if is_optional => {
-      is_rested = @finish_transfer(started, :optional_failed(command, why), command.delay)
-
-      // A driver may report a deadline or a cancel as its own failure, which mustn't hide it.
-      if not is_rested or is_plainly_interrupted() { fail :interrupted }
-    }
-    :failed(why) => {
-      _ = @finish_transfer(started, :write_failed(command), command.delay)
-      fail :write_failed(command, why)
-    }
-    :interrupted => {
-      _ = @finish_transfer(started, :write_interrupted(command), command.delay)
-      fail :interrupted
-    }
-  }
-}
-
-// Reads one register, and waits out its delay.
-fn Runner.read(edit self, register: Register) -> List<u8> fails Reason {
-  spec done = (old self).log.actions()
-
-  // The bus is asked for just this register, at most once, when the panel is awake and every delay
-  // has elapsed. The register's own delay starts however it goes.
-  claim PanelBus.read.calls.size <= 1
-  claim before PanelBus.read(address, size) {
-    address == register.address and size == register.size
-  }
-
-  claim before PanelBus.read(_, _) { (old self).may_read() }
-  claim after PanelBus.read returned _ { @pacer.has_started(register.delay) }
-
-  // It's logged with its outcome, and the time that it started.
-  claim before PanelBus.read(_, _) { is_at_start_time() }
-  claim @log.has_gained((old self).log, read_event(register))
-
-  // It returns the whole register, as the driver gave it. A short read stops the run.
-  claim if succeeds {
-    result.size == register.size and PanelBus.read returned :answered(result)
-  }
-
-  claim every PanelBus.read returned answer {
-    if answer is :answered(bytes) and bytes.size < register.size {
-      fails Reason.short_read(register, bytes)
-    }
-  }
-
-  // An interrupted read stops the run for that reason.
-  claim if PanelBus.read called and @log.ends_with(:read_interrupted(register)) {
-    fails Reason.interrupted
-  }
-
-  // For the prover.
-  claim @log.actions() == done + [:read(register)] or (fails and @log.actions() == done)
-  claim if fails reason { reason.is_about_reading([register]) }
-  claim if succeeds { @has_read_well(old self) }
-  claim if fails reason { @has_stopped_reading(old self, reason) }
-  claim if fails reason { @log.bears_out(reason, @is_awake) }
-
-  // A sleeping panel can answer with anything, which could then match the wrong variant.
-  if not @is_awake { fail :asleep(register) }
-
-  started = @pacer.wait() else fail :interrupted
-  match outcome_of(PanelBus.read(register.address, register.size)) {
-    :done(bytes) => {
-      is_rested = @finish_transfer(started, :read(register, bytes), register.delay)
-      if bytes.size < register.size { fail :short_read(register, bytes) }
-
-      // Nothing says which of the bytes are the register's, so dropping some would be a guess.
-      if bytes.size > register.size { fail :long_read(register, bytes) }
-      if is_rested { bytes } else { fail :interrupted }
-    }
-    :failed(why) => {
-      _ = @finish_transfer(started, :read_failed(register), register.delay)
-      fail :read_failed(register, why)
-    }
-    :interrupted => {
-      _ = @finish_transfer(started, :read_interrupted(register), register.delay)
-      fail :interrupted
-    }
-  }
-}
-
-// Logs a transfer that has just ended, and waits out its delay. One that failed gets its delay too,
-// since it may have reached the panel. Returns false if the delay was interrupted.
-// This and the two functions that make an Outcome are inline, which saves about 5% of a command.
-inline fn Runner.finish_transfer(
-  edit self,
-  started: MonotonicTime,
-  take event: Event,
-  delay: Delay,
-) -> Bool {
-  @log.add(started, event)
-  @pacer.rest(delay)
 }

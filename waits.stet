@@ -50,9 +50,6 @@ pub fn wait_until(
   :wait(Box.of(Wait { register, mask, wanted: value, interval, limit, recovery, retries }))
 }
 
-// How one try of a wait ends, if it doesn't stop the run.
-type TryResult = matched | needs_recovery
-
 fn Wait.accepts(self, answer: [u8]) -> Bool { id_pattern.matches(answer, @mask, @wanted) }
 
 // What a place calls one of a wait's recoveries.
