@@ -1,5 +1,5 @@
 #!/bin/sh
-# Tests README.md's wait and first program, which callers copy. It runs in the package's folder.
+# Tests README.md's examples, which callers copy. It runs in the package's folder.
 set -eu
 
 mkdir -p tmp
@@ -76,4 +76,11 @@ cd app
 stet add "$package" acme/panel_init > /dev/null
 echo '  may use Clock, Timer' >> package.stet
 (cd "$package" && block_with 'fn main') > src/main.stet
-stet run src/main.stet | grep 'write 0x29'
+(cd "$package" && block_with 'fn rev_b_panel') > src/main.tests
+
+# The first program's times are real ones, so only the rest of each line can be compared.
+shown=$(cd "$package" && block_with '0.007 ms' | sed 's/.* ms  //')
+printed=$(stet run src/main.stet | sed 's/.* ms  //')
+echo "$printed" | grep 'write 0x29'
+test "$printed" = "$shown"
+stet test
